@@ -1,10 +1,5 @@
 import ./calendar { day, hour }
-
-// Two servers, whose first certificate expires on day 30. Each step comes with its day.
-pub fn pair_with(steps: [(Int, Step)]) -> Script {
-  events = steps.map(((days, step)) => Event { at: days * day, step })
-  Script { host: "pair.example", first_expiry: 30 * day, servers: ["a", "b"], events }
-}
+import ./helpers { pair_with }
 
 fn pair_finishing_on(last_day: Int) -> Script {
   pair_with([

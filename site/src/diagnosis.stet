@@ -1,0 +1,75 @@
+// Why a server is behind, and how much that matters.
+import ./calendar { day }
+import ./replay { Event, Snapshot }
+import ./sites { Step }
+
+// A healthy rollout is over in this time. Until then, a server may just be waiting for its turn.
+pub const rollout_time = 2 * day
+const alarm_time = 7 * day
+
+pub table Holdup | label: Str {
+  not_copied     | "not copied"
+  copy_failed    | "copy failed"
+  not_reloaded   | "not reloaded"
+  reload_failed  | "reload failed"
+}
+
+pub table Standing | label: Str {
+  current          | "Up to date"
+  waiting          | "Waiting its turn"
+  straggling       | "Straggling"
+  expiring         | "Under a week left"
+  down             | "Down"
+}
+
+// The first step that stands between a server and the newest certificate.
+pub fn holdup(snapshot: Snapshot, seat: Size) -> Holdup? {
+  spec held = snapshot.site.servers[seat]
+  spec newest = snapshot.site.certificates.size - 1
+  claim (result is none) == (held.serving == newest)
+
+  // Nobody is sent to reload a server that hasn't got the file, or to copy to one that has.
+  claim (result == some(Holdup.not_copied) or result == some(Holdup.copy_failed))
+    == (held.on_disk != newest)
+
+  (site, events) = (snapshot.site, snapshot.events)
+  server = site.servers[seat]
+  if server.serving == site.newest() { return none }
+  if server.on_disk != site.newest() {
+    return if follows_last(events, :copy_failed(seat), :issued) {
+      :copy_failed
+    } else {
+      :not_copied
+    }
+  }
+
+  if follows_last(events, :reload_failed(seat), :copied(seat)) {
+    :reload_failed
+  } else {
+    :not_reloaded
+  }
+}
+
+// Whether `step` has happened since `earlier` last did.
+fn follows_last(events: [Event], step: Step, earlier: Step) -> Bool {
+  events.last_where(event => event.step == step or event.step == earlier)?.step == step
+}
+
+// A straggler has failed a step, or is still behind when the rollout should have been over.
+pub fn is_straggler(snapshot: Snapshot, seat: Size) -> Bool {
+  reason = holdup(snapshot, seat) else return false
+  renewed_at = snapshot.renewed_at() else return false
+  reason is :copy_failed | :reload_failed or snapshot.now - renewed_at >= rollout_time
+}
+
+pub fn standing(snapshot: Snapshot, seat: Size) -> Standing {
+  claim (result == :down) == (snapshot.site.served_by(seat).expires <= snapshot.now)
+  claim if result == :current {
+    snapshot.site.servers[seat].serving == snapshot.site.newest()
+  }
+
+  if snapshot.is_down(seat) { return :down }
+  if snapshot.minutes_left(seat) < alarm_time { return :expiring }
+  if is_straggler(snapshot, seat) { return :straggling }
+  if holdup(snapshot, seat) is none { :current } else { :waiting }
+}

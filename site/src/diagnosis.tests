@@ -1,0 +1,33 @@
+import ./helpers { pair_with }
+
+fn holdup_after(steps: [Step]) -> Holdup? {
+  holdup(pair_with(steps.map(step => (0, step))).at(0), 0)
+}
+
+test "the holdup is the first step that's missing" {
+  expect holdup_after([]) is none
+  expect holdup_after([:attempted, :validation_failed]) is none
+  expect holdup_after([:issued]) == :not_copied
+  expect holdup_after([:issued, :copy_failed(0), :reloaded(0)]) == :copy_failed
+  expect holdup_after([:issued, :copy_failed(0), :copied(0)]) == :not_reloaded
+  expect holdup_after([:issued, :copied(0), :reload_failed(0)]) == :reload_failed
+  expect holdup_after([:issued, :copied(0), :reload_failed(0), :reloaded(0)]) is none
+}
+
+test "a failure isn't blamed if it was another server's, or came too early to matter" {
+  expect holdup_after([:issued, :copy_failed(1)]) == :not_copied
+  expect holdup_after([:copy_failed(0), :issued]) == :not_copied
+  expect holdup_after([:issued, :reload_failed(0), :copied(0)]) == :not_reloaded
+}
+
+test "a forgotten server waits, straggles, nears its expiry and goes down" {
+  script = pair_with([(1, :issued)])
+  times = [day - 1, day, 3 * day - 1, 3 * day, 23 * day, 23 * day + 1, 30 * day]
+  expect times.map(now => standing(script.at(now), 0))
+    == [:current, :waiting, :waiting, :straggling, :straggling, :expiring, :down]
+}
+
+test "a server whose step fails is a straggler at once" {
+  snapshot = pair_with([(1, :issued), (1, :copy_failed(0))]).at(day)
+  expect is_straggler(snapshot, 0) and not is_straggler(snapshot, 1)
+}

@@ -1,0 +1,26 @@
+import ./calendar { day, hour }
+
+test "each site's events are in order, inside the season, and renew it once" {
+  for script in scripts {
+    times = script.events.map(event => event.at)
+    expect times == times.sorted() and times.all(time => 0 < time < end)
+    expect script.events.count(event => event.step == :issued) == 1
+  }
+}
+
+test "the season has two safe renewals, a near miss, an outage and a loose end" {
+  expect at(end).map(snapshot => snapshot.fate(0)) == [
+    :retired(28 * day + 5 * hour),
+    :retired(11 * day + 9 * hour),
+    :retired(6 * hour),
+    :failed(35 * hour),
+    :in_date,
+  ]
+}
+
+test "the shop goes down 30 days after it was renewed, with 60 left on paper" {
+  shop = outage().at(april(17, 22))
+  expect [0, 1, 2, 3].map(seat => shop.is_down(seat)) == [false, false, true, false]
+  expect shop.renewed_at() == shop.now - 30 * day
+  expect shop.site.minutes_left_on_paper(shop.now) == 60 * day
+}

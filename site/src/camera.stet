@@ -1,0 +1,30 @@
+// Turns times into pixels across the stage, and back.
+import ./calendar { Minute, day }
+
+const widest_seat = 50.0
+const most_seats = 4.0
+
+// A wide stage shows everything up to the last expiry. A narrow one keeps today in its middle.
+const least_wide_width = 800.0
+const days_to_last_expiry = 121.0
+const narrow_day_width = 5.6
+
+// `origin` is where the season's first minute falls.
+pub data Camera { width: F64, origin: F64, day_width: F64, seat_width: F64, is_narrow: Bool }
+
+pub fn Camera.new(width: F64, now: Minute) -> Camera {
+  if width >= least_wide_width {
+    origin = most_seats * widest_seat + 16.0
+    day_width = (width - origin) / days_to_last_expiry
+    return Camera { width, origin, day_width, seat_width: widest_seat, is_narrow: false }
+  }
+
+  // A full row of badges has to fit on either side of today's line.
+  seat_width = min(widest_seat, width / (2.0 * most_seats))
+  origin = width / 2.0 - in_days(now) * narrow_day_width
+  Camera { width, origin, day_width: narrow_day_width, seat_width, is_narrow: true }
+}
+
+pub fn Camera.x(self, at: Minute) -> F64 { @origin + in_days(at) * @day_width }
+
+fn in_days(at: Minute) -> F64 { F64(at) / F64(day) }

@@ -1,0 +1,63 @@
+import ./calendar { day }
+import ./helpers { pair_with }
+import ./season
+
+const ten_pixels_a_day = Camera {
+  width: 1000.0,
+  origin: 0.0,
+  day_width: 10.0,
+  seat_width: 50.0,
+  is_narrow: false,
+}
+
+// The second server moves on day 3. The first fails to on day 4, and is never tried again.
+fn pair_at(now: Minute) -> Snapshot {
+  pair_with([
+    (1, :issued), (2, :copied(0)), (2, :copied(1)), (3, :reloaded(1)), (4, :reload_failed(0)),
+  ]).at(now)
+}
+
+fn pose_at(now: Minute, seat: Size) -> Pose { pose(pair_at(now), seat, ten_pixels_a_day) }
+
+test "a ribbon unrolls from its issue date to its expiry date" {
+  ends = [day, day + 6 * hour, day + 12 * hour].map(now => span(pair_at(now), 1, ten_pixels_a_day))
+  expect ends.map(end => (end.left, end.right)) == [(10.0, 10.0), (10.0, 685.0), (10.0, 910.0)]
+}
+
+test "a badge takes off at its reload and no sooner, and lands on the new ribbon" {
+  expect pose_at(3 * day - 1, 1).level == 0.0 and not pose_at(3 * day - 1, 1).is_airborne
+  expect pose_at(3 * day, 1) == Pose { x: 5.0, level: 0.0, is_airborne: true }
+  expect pose_at(3 * day + hop_time, 1) == Pose { x: 85.0, level: 1.0 }
+}
+
+test "a badge whose reload fails jumps, and falls back" {
+  expect 0.0 < pose_at(4 * day + 3 * hour, 0).level < 1.0
+  expect pose_at(4 * day + hop_time, 0).level == 0.0
+}
+
+test "a straggler closes up to today's line, and is stranded where its ribbon ends" {
+  expect [2, 20, 30, 40].map(days => pose_at(days * day, 0).x) == [-55.0, 175.0, 275.0, 275.0]
+}
+
+test "all season, each perched badge is in sight, on the ribbon it serves, and clear of the others" {
+  width = each(304.0, 374.0, 799.0, 800.0, 1400.0)
+  for now in 0..=season.end by 5 * hour {
+    for snapshot in season.at(now) { expect_tidy(snapshot, Camera(width, now)) }
+  }
+}
+
+fn expect_tidy(snapshot: Snapshot, camera: Camera) {
+  // A hundredth of a pixel allows for rounding.
+  half = camera.seat_width / 2.0 - 0.01
+  var perched = List<Pose>()
+  for seat, server in snapshot.site.servers {
+    badge = pose(snapshot, seat, camera)
+    if badge.is_airborne { continue }
+    ribbon = span(snapshot, server.serving, camera)
+    expect badge.level == F64(server.serving)
+    expect max(0.0, ribbon.left) + half <= badge.x <= min(camera.width, ribbon.right) - half
+    expect perched.all(other => other.level != badge.level or badge.x - other.x >= 2.0 * half)
+    expect camera.is_narrow or ribbon.right <= camera.width
+    perched.push(badge)
+  }
+}

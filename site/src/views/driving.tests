@@ -1,0 +1,13 @@
+// What the page tests share.
+import test_tabs { BrowserTab, css, open_tab }
+import ../calendar { Minute, hour }
+
+pub fn open_at(at: Minute) -> BrowserTab {
+  tab = open_tab("/")
+  scrub(tab, at)
+  tab
+}
+
+pub fn scrub(tab: BrowserTab, to: Minute) { tab.type("Time in the season", "{to / hour}") }
+
+pub fn today(tab: BrowserTab) -> Text { tab.texts(css(".today"))[0] }

@@ -1,0 +1,38 @@
+.stage { grid-area: stage; overflow: clip; }
+#stage { position: relative; isolation: isolate; }
+
+.ruler { position: relative; height: 50px; user-select: none; }
+.ruler span {
+  position: absolute;
+  bottom: 0;
+  padding: 0 0 2px 5px;
+  border-left: 1px solid var(--muted-foreground);
+  color: var(--muted-foreground);
+  font-size: 11px;
+  line-height: 14px;
+  white-space: nowrap;
+}
+
+.today {
+  position: absolute;
+  inset-block: 7px 0;
+  z-index: 1;
+  width: 2px;
+  margin-left: -1px;
+  background: var(--foreground);
+  pointer-events: none;
+}
+.today time {
+  position: absolute;
+  width: 144px;
+  translate: -50%;
+  border-radius: 12px;
+  background: var(--foreground);
+  color: var(--paper);
+  font-size: 13px;
+  font-weight: 700;
+  font-variant-numeric: tabular-nums;
+  line-height: 24px;
+  text-align: center;
+  white-space: nowrap;
+}

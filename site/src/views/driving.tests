@@ -11,3 +11,5 @@ pub fn open_at(at: Minute) -> BrowserTab {
 pub fn scrub(tab: BrowserTab, to: Minute) { tab.type("Time in the season", "{to / hour}") }
 
 pub fn today(tab: BrowserTab) -> Text { tab.texts(css(".today"))[0] }
+
+pub fn owl(name: Str) -> Text { css(".owl[data-server={name}]") }

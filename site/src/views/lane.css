@@ -2,9 +2,10 @@
   --level-height: 56px;
   --ribbon-height: 17px;
   --floor: 6px;
+  --wash: color-mix(in srgb, var(--hue) 7%, var(--paper));
   position: relative;
   border-top: 1px solid var(--line);
-  background: color-mix(in srgb, var(--hue) 7%, transparent);
+  background: var(--wash);
 }
 .tracks { position: relative; height: 124px; }
 

@@ -1,6 +1,7 @@
 // One site's strip of the stage.
 import ../camera { Camera }
 import ../replay { Snapshot }
+import ./badge { Badge }
 import ./ribbon { Ribbon }
 
 pub view Lane(index: Size, snapshot: Snapshot, camera: Camera) {
@@ -11,6 +12,9 @@ pub view Lane(index: Size, snapshot: Snapshot, camera: Camera) {
     <div class="tracks">
       for certificate in 0..snapshot.site.certificates.size {
         <Ribbon snapshot={snapshot} certificate={certificate} camera={camera}/>
+      }
+      for seat in 0..snapshot.site.servers.size {
+        <Badge snapshot={snapshot} seat={seat} camera={camera}/>
       }
     </div>
   </section>

@@ -1,6 +1,7 @@
 .ribbon {
   position: absolute;
   bottom: calc(var(--floor) + var(--level) * var(--level-height));
+  z-index: 2;
   height: var(--ribbon-height);
   font-size: 11px;
   font-weight: 700;
@@ -19,7 +20,7 @@
     var(--hue);
   clip-path: polygon(0 0, 100% 0, calc(100% - 7px) 50%, 100% 100%, 0 100%);
 }
-.is-spent .cloth { opacity: 0.3; }
+.is-spent .cloth { background: color-mix(in srgb, var(--hue) 28%, var(--paper)); }
 
 .roll {
   position: absolute;
@@ -33,9 +34,9 @@
   background: linear-gradient(to right, #0003, #fff8 40%, #0003), var(--hue);
 }
 
-.expiry { position: absolute; padding-right: 13px; color: var(--ink); }
+.expiry { position: absolute; top: 0; padding-right: 13px; color: var(--ink); }
 .is-spent .expiry { color: var(--foreground); font-weight: 400; }
 
-.ending { position: absolute; top: 0; left: 100%; display: flex; gap: 6px; padding-left: 6px; color: var(--hue-text); }
+.ending { position: absolute; top: 0; left: 100%; display: flex; gap: 6px; padding-left: 6px; background: var(--wash); color: var(--hue-text); }
 .ending.is-outage { padding: 0; color: var(--bad); }
 .gap { background: repeating-linear-gradient(135deg, var(--alarm) 0 3px, var(--ink) 3px 5px); }

@@ -1,0 +1,25 @@
+.owl {
+  --feathers: color-mix(in srgb, var(--hue) 22%, white);
+  --lettering: var(--ink);
+  position: absolute;
+  bottom: calc(var(--floor) + var(--ribbon-height) - 5px + var(--level) * var(--level-height));
+  z-index: 2;
+  translate: -50%;
+}
+.is-airborne { z-index: 3; }
+.is-straggling { --feathers: #ffe14d; }
+.is-expiring { --feathers: var(--alarm); --lettering: white; }
+.is-down { --feathers: #554d63; --lettering: white; rotate: 14deg; }
+
+svg { display: block; width: 100%; height: auto; overflow: visible; stroke-linecap: round; stroke-linejoin: round; }
+.body, .wings { fill: var(--feathers); stroke: var(--ink); stroke-width: 1.2; }
+.is-down .body { stroke: var(--alarm); stroke-width: 2; }
+.legs { fill: none; stroke: light-dark(var(--ink), #ffe9c4); stroke-width: 1.4; }
+.eye, .file { fill: white; stroke: var(--ink); stroke-width: 0.9; }
+.pupil { fill: var(--ink); }
+.stroke { fill: none; stroke: var(--ink); stroke-width: 1.5; }
+.beak { fill: #ff9417; stroke: var(--ink); stroke-width: 0.6; }
+
+text { fill: var(--lettering); font-size: 10px; text-anchor: middle; user-select: none; }
+.name { font-weight: 400; }
+.left { font-weight: 700; }

@@ -1,0 +1,35 @@
+import test_tabs { BrowserTab, css }
+import ../calendar { april, march }
+import ./driving { open_at, owl, scrub }
+
+with test_tabs
+
+// Which of the shop's ribbons is under a server's feet, going by where they are on the screen.
+fn ribbon_under(tab: BrowserTab, name: Str) -> Int? {
+  badge = tab.bounding_box(owl(name))
+  (x, y) = (badge.x + badge.width / 2.0, badge.y + badge.height)
+  tab.bounding_boxes(css(".site-3 .cloth")).find_where(
+    cloth => cloth.x <= x <= cloth.x + cloth.width and cloth.y <= y <= cloth.y + cloth.height
+  )
+}
+
+test "a badge counts down the certificate that it serves, even with a new file on its disk" {
+  tab = open_at(march(19, 12))
+  expect tab.count(css(".site-3 .file")) == 4
+  expect tab.texts(css(".site-3 .owl .left")) == ["29 days", "29 days", "29 days", "29 days"]
+  scrub(tab, april(17, 12))
+  expect tab.count(css(".site-3 .file")) == 1
+  expect tab.texts(css(".site-3 .owl .left")) == ["60 days", "60 days", "10 h", "60 days"]
+  expect tab.texts(css(".owl.is-expiring .name")) == ["shop-3"]
+  scrub(tab, april(17, 22))
+  expect tab.texts(css(".owl.is-down text")) == ["shop-3", "expired"]
+}
+
+test "a badge stands on the old ribbon until its own reload" {
+  tab = open_at(march(19, 19))
+  expect ribbon_under(tab, "shop-1") == 0 and ribbon_under(tab, "shop-3") == 0
+  scrub(tab, april(19, 8))
+  expect ribbon_under(tab, "shop-1") == 1 and ribbon_under(tab, "shop-3") == 0
+  scrub(tab, april(19, 15))
+  expect ribbon_under(tab, "shop-3") == 1
+}

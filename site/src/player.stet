@@ -1,11 +1,40 @@
 // The replay's state. All that's shown of the season is derived from `now`.
 import ./calendar { Minute }
+import ./pace { Speed }
 import ./playhead { Playhead }
 import ./season
 
+// A hidden tab gets no frames, and shouldn't leap ahead when it comes back.
+const longest_frame_ms = 250.0
+
 var head = Playhead()
+pub var speed = Speed.normal
 
 pub live now = @head.now
+pub live is_playing = @head.is_playing
 pub live snapshots = season.at(@now)
 
 pub fn seek(to: Minute) { @head.seek(to) }
+
+pub fn toggle() {
+  if @is_playing { @head.pause() } else { @head.play() }
+}
+
+pub fn set_speed(chosen: Speed) { @speed = chosen }
+
+task play {
+  run while @is_playing
+
+  // The playhead only stands on whole minutes, so a frame's odd fraction is carried to the next.
+  var minutes_due = 0.0
+  var last_frame = await Window.next_frame()
+  loop {
+    frame = await Window.next_frame()
+    seconds = min(frame - last_frame, longest_frame_ms) / 1000.0
+    last_frame = frame
+    minutes_due += seconds * F64(pace.minutes_a_second(@speed, @now))
+    minutes = minutes_due.floor().to_int_clamped(0, season.end)
+    minutes_due -= F64(minutes)
+    @head.advance(minutes, season.end)
+  }
+}

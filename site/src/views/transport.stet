@@ -1,12 +1,43 @@
 // The controls that move through the season.
+import icons { Icon }
 import ../calendar { hour, moment_text }
+import ../pace { Speed }
 import ../player
 import ../season
 
 pub view Transport() {
   <section class="transport panel" aria-label="Playback">
+    <div class="buttons">
+      <PlayButton/>
+    </div>
     <Scrubber/>
+    <Speeds/>
   </section>
+}
+
+view PlayButton() {
+  <button class="primary play" on.click={player.toggle()}>
+    if player.is_playing {
+      <Icon name={icons.pause}/>"Pause"
+    } else if player.now == season.end {
+      <Icon name={icons.rotate_ccw}/>"Replay"
+    } else {
+      <Icon name={icons.play}/>"Play"
+    }
+  </button>
+}
+
+view Speeds() {
+  <div class="segmented" role="group" aria-label="Speed">
+    for speed in Speed.all {
+      <button aria-pressed={speed == player.speed} on.click={player.set_speed(speed)}>
+        {speed.label}
+      </button>
+    }
+  </div>
+  if player.is_playing and pace.is_slow_motion(player.now) {
+    <span class="slow-motion"><Icon name={icons.snail}/>"Slow motion"</span>
+  }
 }
 
 view Scrubber() {

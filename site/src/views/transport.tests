@@ -1,0 +1,73 @@
+import test_tabs { BrowserTab, wait }
+import ../calendar { april, march }
+import ./driving { open_at, scrub, today }
+
+with test_tabs
+
+fn hours_shown(tab: BrowserTab) -> Int {
+  tab.value("Time in the season").to_int() else panic("the slider has no value")
+}
+
+fn hours_in_a_second(tab: BrowserTab) -> Int {
+  before = hours_shown(tab)
+  wait(1s)
+  hours_shown(tab) - before
+}
+
+fn play(tab: BrowserTab) {
+  tab.set_frame_rate(4)
+  tab.click("Play")
+  wait(600ms)
+}
+
+test "the season plays at the chosen speed, and holds still when it's paused" {
+  tab = open_at(0)
+  play(tab)
+  expect hours_in_a_second(tab) == 18
+  for (label, hours) in [("½×", 9), ("2×", 36), ("4×", 72)] {
+    tab.click(label)
+    expect hours_in_a_second(tab) == hours
+  }
+
+  tab.click("Pause")
+  expect hours_in_a_second(tab) == 0
+}
+
+test "a server's last day plays in slow motion" {
+  tab = open_at(april(16, 22))
+  play(tab)
+  expect tab.is_visible("Slow motion") and hours_in_a_second(tab) == 6
+  scrub(tab, april(19, 15))
+  play(tab)
+  expect not tab.is_visible("Slow motion") and hours_in_a_second(tab) == 18
+}
+
+test "scrubbing takes over from playing" {
+  tab = open_at(0)
+  play(tab)
+  scrub(tab, march(20, 5))
+  wait(1s)
+  expect today(tab) == "Sat Mar 20, 05:00" and tab.is_visible("Play")
+}
+
+test "the replay stops at the end, and can start again" {
+  tab = open_at(april(25, 12))
+  play(tab)
+  wait(2s)
+  expect today(tab) == "Mon Apr 26, 00:00"
+  tab.click("Replay")
+  expect hours_shown(tab) < 24 and tab.is_visible("Pause")
+}
+
+test "time in a hidden tab isn't made up afterward" {
+  tab = open_at(0)
+  play(tab)
+  tab.hide()
+  before = hours_shown(tab)
+  wait(1m)
+  tab.show()
+  wait(500ms)
+
+  // That's 9 hours for the half second, and at most one frame's 4½ for the hidden minute.
+  expect 9 <= hours_shown(tab) - before <= 14
+}

@@ -1,5 +1,6 @@
 import site
 import ./views/stage { Stage }
+import ./views/totals { Totals }
 import ./views/transport { Transport }
 
 const config = site.Config { base: "./" }
@@ -11,6 +12,7 @@ view Page() {
         <h1>"Renewed " <span>"and actually served"</span></h1>
         <p>"How a site goes down a month after its certificate was renewed."</p>
       </hgroup>
+      <Totals/>
     </header>
     <main>
       <Stage/>

@@ -60,6 +60,8 @@ pub fn Snapshot.finished_at(self) -> Minute? {
   if @site.is_finished() { @moves.last()?.at } else { none }
 }
 
+pub fn Snapshot.seats(self) -> List<Size> { List.filled_by(@site.servers.size, seat => seat) }
+
 pub fn Snapshot.minutes_left(self, seat: Size) -> Int { @site.minutes_left(seat, @now) }
 
 pub fn Snapshot.is_down(self, seat: Size) -> Bool { @minutes_left(seat) <= 0 }

@@ -7,11 +7,41 @@
   border-top: 1px solid var(--line);
   background: var(--wash);
 }
+.is-failing { --wash: color-mix(in srgb, var(--alarm) 18%, var(--paper)); }
 .tracks { position: relative; height: 124px; }
 
 header { position: absolute; top: 9px; left: 14px; }
 h2 { margin: 0; color: var(--hue-text); font-size: 15px; font-weight: 700; line-height: 20px; }
 
-/* The ribbons slide past on a narrow stage, so no corner is left free for words. */
-.is-narrow header { position: relative; inset: 0; width: 50%; padding: 8px 0 0 10px; }
-.is-narrow h2 { font-size: 14px; }
+.renewal { margin: 0; color: var(--muted-foreground); font-size: 12px; line-height: 18px; }
+.renewal.is-blocked { color: var(--bad); font-weight: 700; }
+.renewal.is-unfinished { color: var(--uneasy); font-weight: 700; }
+.renewal.is-finished { color: var(--good); font-weight: 700; }
+.renewal.is-finished::before { content: "✓ "; }
+
+.time-left { position: absolute; right: 14px; bottom: 7px; display: flex; gap: 18px; margin: 0; text-align: right; }
+dt { color: var(--muted-foreground); font-size: 11px; font-weight: 400; line-height: 14px; }
+dd { margin: 0; font-size: 16px; font-weight: 700; font-variant-numeric: tabular-nums; line-height: 19px; }
+.is-short dd { color: var(--bad); }
+
+.cross {
+  position: absolute;
+  bottom: calc(var(--floor) + var(--level-height));
+  z-index: 2;
+  display: grid;
+  place-items: center;
+  width: var(--ribbon-height);
+  height: var(--ribbon-height);
+  translate: -50%;
+  border-radius: 50%;
+  background: var(--alarm);
+  color: white;
+  font-size: 12px;
+}
+
+/* The ribbons slide past on a narrow stage, so the words need a row of their own. */
+.is-narrow { display: grid; grid-template-columns: 1fr auto; padding-top: 6px; }
+.is-narrow :is(header, .time-left) { position: static; display: block; padding-inline: 10px; }
+.is-narrow .time-left div { display: flex; align-items: baseline; justify-content: end; gap: 5px; }
+.is-narrow :is(h2, dd) { font-size: 13px; }
+.is-narrow .tracks { grid-column: 1 / -1; }

@@ -1,0 +1,38 @@
+import test_tabs { css }
+import ../calendar { april, march }
+import ./driving { open_at, scrub }
+
+with test_tabs
+
+test "each lane says how far its renewal has got, and what's left on paper and as served" {
+  tab = open_at(march(22, 0))
+  expect tab.texts(css(".renewal")) == [
+    "Finished Mar 3",
+    "Validation failed",
+    "Unfinished: 2 of 3 moved",
+    "Unfinished: 3 of 4 moved",
+    "Not renewed yet",
+  ]
+  expect tab.texts(css(".time-left dd"))
+    == [70, 70, 15, 15, 79, 19, 86, 26, 38, 38].map(days => "{days} days")
+}
+
+test "each failed validation leaves a cross, and no ribbon" {
+  tab = open_at(march(13, 11))
+  expect tab.texts(css(".site-1 .renewal")) == ["Validating…"] and tab.count(css(".cross")) == 1
+  scrub(tab, march(22, 0))
+  expect tab.count(css(".site-1 .cross")) == 3 and tab.count(css(".site-1 .ribbon")) == 1
+}
+
+test "the shop's renewal counts as finished only once its last server has moved" {
+  tab = open_at(april(19, 8))
+  expect tab.texts(css(".is-failing .renewal")) == ["Unfinished: 3 of 4 moved"]
+  expect tab.texts(css(".totals dd")) == ["5", "3", "2", "1"]
+  scrub(tab, april(19, 9))
+  expect tab.texts(css(".site-3 .renewal")) == ["Finished Apr 19"]
+  expect tab.texts(css(".totals dd")) == ["5", "4", "1", "0"] and tab.count(css(".is-failing")) == 0
+}
+
+test "servers that are waiting their turn aren't counted as stragglers" {
+  expect open_at(march(3, 7)).texts(css(".totals dd")) == ["1", "0", "0", "0"]
+}

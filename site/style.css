@@ -35,7 +35,27 @@ body { background: var(--desk); }
 .masthead h1 span { color: var(--primary-text); }
 .masthead p { margin: 0; color: var(--muted-foreground); }
 
-main { display: grid; grid-template: "stage" / minmax(0, 1fr); gap: 12px; }
+main { display: grid; grid-template: "stage details" / minmax(0, 1fr) 330px; gap: 12px; }
+
+/* The stage sets the height, and whatever is beside it scrolls. */
+.details { grid-area: details; display: flex; flex-direction: column; contain: size; }
+
+@media (max-width: 900px) {
+  main { grid-template: "stage" "details" 340px / minmax(0, 1fr); }
+
+  /* With no room beside the stage, a server's card floats just above the controls. */
+  .details.is-inspecting {
+    position: fixed;
+    inset: auto 8px 122px;
+    z-index: 11;
+    max-width: 420px;
+    max-height: calc(100dvh - 130px);
+    margin-left: auto;
+    border-radius: 16px;
+    box-shadow: var(--lifted);
+    contain: none;
+  }
+}
 
 @media (max-width: 600px) {
   .page { padding-inline: 8px; }

@@ -1,4 +1,6 @@
 import site
+import ./selection
+import ./views/inspector { Inspector }
 import ./views/stage { Stage }
 import ./views/totals { Totals }
 import ./views/transport { Transport }
@@ -16,6 +18,9 @@ view Page() {
     </header>
     <main>
       <Stage/>
+      <div class="details" class.is-inspecting={selection.chosen is not none}>
+        if selection.chosen is some(pick) { <Inspector pick={pick}/> }
+      </div>
     </main>
     <Transport/>
   </div>

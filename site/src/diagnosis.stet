@@ -7,12 +7,7 @@ import ./sites { Step }
 pub const rollout_time = 2 * day
 const alarm_time = 7 * day
 
-pub table Holdup | label: Str {
-  not_copied     | "not copied"
-  copy_failed    | "copy failed"
-  not_reloaded   | "not reloaded"
-  reload_failed  | "reload failed"
-}
+pub type Holdup = not_copied | copy_failed | not_reloaded | reload_failed
 
 pub table Standing | label: Str {
   current          | "Up to date"

@@ -16,6 +16,8 @@ pub live snapshots = season.at(@now)
 
 pub fn seek(to: Minute) { @head.seek(to) }
 
+pub fn pause() { @head.pause() }
+
 pub fn toggle() {
   if @is_playing { @head.pause() } else { @head.play() }
 }

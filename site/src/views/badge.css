@@ -4,8 +4,14 @@
   position: absolute;
   bottom: calc(var(--floor) + var(--ribbon-height) - 5px + var(--level) * var(--level-height));
   z-index: 2;
+  min-height: 0;
   translate: -50%;
+  border-radius: 14px;
+  cursor: pointer;
+  transition: none;
 }
+.owl:hover { background: color-mix(in srgb, var(--hue) 35%, transparent); }
+.owl[aria-pressed="true"] { z-index: 3; box-shadow: 0 0 0 2px var(--paper), 0 0 0 5px var(--primary); }
 .is-airborne { z-index: 3; }
 .is-straggling { --feathers: #ffe14d; }
 .is-expiring { --feathers: var(--alarm); --lettering: white; }

@@ -4,16 +4,23 @@ import ../camera { Camera }
 import ../diagnosis { Standing }
 import ../layout
 import ../replay { Snapshot }
+import ../selection { Pick }
 
-pub view Badge(snapshot: Snapshot, seat: Size, camera: Camera) {
+pub view Badge(snapshot: Snapshot, pick: Pick, camera: Camera) {
+  seat = pick.seat
   server = snapshot.site.servers[seat]
   pose = layout.pose(snapshot, seat, camera)
   standing = diagnosis.standing(snapshot, seat)
+  time_left = time_left_text(snapshot.minutes_left(seat))
 
-  <div
-    class="owl is-{standing.name}"
+  <button
+    id="badge-{pick.site}-{seat}"
+    class="plain owl is-{standing.name}"
     class.is-airborne={pose.is_airborne}
     data-server={server.name}
+    aria-label="{server.name}: {time_left}, {standing.label}"
+    aria-pressed={selection.chosen == pick}
+    on.click={selection.toggle(pick)}
     style.--level="{pose.level}"
     style.left="{pose.x}px"
     style.width="{camera.seat_width}px"
@@ -29,12 +36,12 @@ pub view Badge(snapshot: Snapshot, seat: Size, camera: Camera) {
       />
       <Face standing={standing}/>
       <text class="name" x="25" y="24.5">{server.name}</text>
-      <text class="left" x="25" y="34.5">{time_left_text(snapshot.minutes_left(seat))}</text>
+      <text class="left" x="25" y="34.5">{time_left}</text>
       if server.on_disk != server.serving {
         <path class="file" d="M39 4h7l3 3v10H39ZM41.5 10h5m-5 3h5"/>
       }
     </svg>
-  </div>
+  </button>
 }
 
 // A straggler has its eyes on the end of its ribbon.

@@ -4,6 +4,7 @@ import ../calendar { date_text, time_left_text }
 import ../camera { Camera }
 import ../progress
 import ../replay { Snapshot }
+import ../selection { Pick }
 import ./badge { Badge }
 import ./ribbon { Ribbon }
 
@@ -25,7 +26,7 @@ pub view Lane(index: Size, snapshot: Snapshot, camera: Camera) {
         <Ribbon snapshot={snapshot} certificate={certificate} camera={camera}/>
       }
       for seat in 0..snapshot.site.servers.size {
-        <Badge snapshot={snapshot} seat={seat} camera={camera}/>
+        <Badge snapshot={snapshot} pick={Pick { site: index, seat }} camera={camera}/>
       }
     </div>
   </section>

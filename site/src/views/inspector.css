@@ -1,0 +1,31 @@
+.inspector { --tone: var(--good); padding: 6px 16px 14px; border: 2px solid var(--hue); overflow-y: auto; }
+.is-waiting { --tone: var(--foreground); }
+.is-straggling { --tone: var(--uneasy); }
+.is-expiring, .is-down { --tone: var(--bad); }
+
+header { display: flex; align-items: center; justify-content: space-between; margin-right: -10px; }
+h2 { margin: 0; font-size: 18px; font-weight: 800; }
+h2 small { color: var(--hue-text); font-size: 12px; }
+
+.standing { display: flex; align-items: center; justify-content: space-between; margin: 0; color: var(--tone); }
+.standing strong { font-size: 22px; font-weight: 800; line-height: 28px; }
+.standing span { padding: 1px 10px; border: 1px solid; border-radius: 12px; font-size: 12px; font-weight: 700; }
+.verdict { margin: 4px 0 8px; line-height: 1.4; }
+
+ol { margin: 0 -8px; padding: 0; list-style: none; }
+.check { display: grid; grid-template-columns: 20px 1fr auto; column-gap: 8px; margin: 0; padding: 5px 8px; border-radius: 10px; }
+.check em { align-self: center; font-size: 12px; font-style: normal; }
+.check small { grid-column: 2 / -1; color: var(--muted-foreground); font-size: 12px; line-height: 1.35; }
+.mark { display: grid; place-items: center; width: 20px; height: 20px; border-radius: 50%; color: var(--paper); font-size: 12px; }
+.is-done .mark { background: var(--good); }
+.is-pending { color: var(--muted-foreground); }
+.is-pending .mark { border: 2px dotted; }
+.is-missed, .is-failed { background: color-mix(in srgb, var(--alarm) 12%, transparent); color: var(--bad); }
+:is(.is-missed, .is-failed) .mark { background: var(--bad); }
+:is(.is-missed, .is-failed) small { color: var(--foreground); }
+
+dl { display: grid; grid-template-columns: 1fr 1fr; gap: 6px; margin: 8px -8px -6px; }
+.held { padding: 5px 10px; border-radius: 10px; background: color-mix(in srgb, var(--hue) 22%, transparent); }
+.held.is-old { outline: 1px dashed; outline-offset: -1px; background: none; color: var(--tone); }
+dt { color: inherit; font-size: 11px; font-weight: 400; }
+dd { margin: 0; font-size: 13px; font-weight: 700; }

@@ -1,0 +1,63 @@
+import test_tabs { BrowserTab, css }
+import ../calendar { Minute, april, march }
+import ./driving { open_at, owl, scrub }
+
+with test_tabs
+
+fn inspecting(name: Str, at: Minute) -> BrowserTab {
+  tab = open_at(at)
+  tab.click(owl(name))
+  tab
+}
+
+fn marks(tab: BrowserTab) -> List<Text> { tab.texts(css(".check em")) }
+
+test "shop-3 has the new file, serves the old one, and missed its reload" {
+  tab = inspecting("shop-3", april(1, 22))
+  expect marks(tab) == ["Done", "Done", "Missed"]
+  expect tab.texts(css(".check small"))
+    == ["Thu Mar 18, 22:00.", "Fri Mar 19, 12:00.", "Nothing has told it to reload."]
+  expect tab.texts(css(".standing > *")) == ["16 days left", "Straggling"]
+  expect tab.texts(css(".held dd")) == ["New, to Jun 16", "Old, to Apr 17"]
+  expect tab.has_text(css(".verdict"), "It needs a reload.")
+}
+
+test "mx-2 is held up by its copy, and its useless reloads don't count" {
+  tab = inspecting("mx-2", april(5, 0))
+  expect marks(tab) == ["Done", "Failed", "Not yet"]
+  expect tab.texts(css(".check small"))[1..]
+    == ["Thu Mar 11, 20:00. Its disk was full.", "Sun Apr 4, 10:00. It reloaded the old file."]
+  expect tab.texts(css(".held dd")) == ["Old, to Apr 10", "Old, to Apr 10"]
+}
+
+test "servers of one site can each be stuck at a different step" {
+  tab = inspecting("cdn-1", april(2, 0))
+  expect marks(tab) == ["Done", "Done", "Done"]
+  tab.click(owl("cdn-2"))
+  expect marks(tab) == ["Done", "Done", "Failed"]
+  tab.click(owl("cdn-4"))
+  expect marks(tab) == ["Done", "Missed", "Not yet"]
+}
+
+test "the card follows its server back through time, and shows nothing of the future" {
+  tab = inspecting("api-1", march(25, 10))
+  expect marks(tab) == ["Done", "Done", "Done"]
+  scrub(tab, march(25, 9))
+  expect marks(tab) == ["Done", "Done", "Not yet"]
+  scrub(tab, march(24, 10))
+  expect marks(tab) == ["Done", "Not yet", "Not yet"]
+  scrub(tab, march(8, 0))
+  expect marks(tab) == ["Failed", "Not yet", "Not yet"]
+  expect tab.texts(css(".check small")) == ["Sun Mar 7, 03:00. The job's DNS token was revoked."]
+  scrub(tab, 0)
+  expect marks(tab) == ["Not yet", "Not yet", "Not yet"]
+}
+
+test "tapping a server pauses the replay, and a second tap or Close puts its card away" {
+  tab = open_at(april(1, 0))
+  tab.click("Play")
+  tab.click(owl("web-1"))
+  expect tab.is_visible("Play") and tab.count(css(".inspector")) == 1
+  tab.click(each(owl("web-1"), "Close"))
+  expect tab.count(css(".inspector")) == 0 and tab.is_focused(owl("web-1"))
+}

@@ -1,6 +1,8 @@
 import site
+import widgets/tooltips { Tooltips }
 import ./selection
 import ./views/inspector { Inspector }
+import ./views/log { EventLog }
 import ./views/stage { Stage }
 import ./views/totals { Totals }
 import ./views/transport { Transport }
@@ -19,9 +21,10 @@ view Page() {
     <main>
       <Stage/>
       <div class="details" class.is-inspecting={selection.chosen is not none}>
-        if selection.chosen is some(pick) { <Inspector pick={pick}/> }
+        if selection.chosen is some(pick) { <Inspector pick={pick}/> } else { <EventLog/> }
       </div>
     </main>
     <Transport/>
+    <Tooltips/>
   </div>
 }

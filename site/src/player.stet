@@ -1,5 +1,6 @@
 // The replay's state. All that's shown of the season is derived from `now`.
 import ./calendar { Minute }
+import ./journal
 import ./pace { Speed }
 import ./playhead { Playhead }
 import ./season
@@ -15,6 +16,10 @@ pub live is_playing = @head.is_playing
 pub live snapshots = season.at(@now)
 
 pub fn seek(to: Minute) { @head.seek(to) }
+
+pub fn next_event() { seek(journal.next_stop(@now)) }
+
+pub fn previous_event() { seek(journal.previous_stop(@now)) }
 
 pub fn pause() { @head.pause() }
 

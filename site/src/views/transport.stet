@@ -8,7 +8,25 @@ import ../season
 pub view Transport() {
   <section class="transport panel" aria-label="Playback">
     <div class="buttons">
+      <button
+        class="ghost icon"
+        aria-label="Previous event"
+        data-tip="Previous event"
+        disabled={player.now == 0}
+        on.click={player.previous_event()}
+      >
+        <Icon name={icons.step_back}/>
+      </button>
       <PlayButton/>
+      <button
+        class="ghost icon"
+        aria-label="Next event"
+        data-tip="Next event"
+        disabled={player.now == season.end}
+        on.click={player.next_event()}
+      >
+        <Icon name={icons.step_forward}/>
+      </button>
     </div>
     <Scrubber/>
     <Speeds/>

@@ -1,0 +1,43 @@
+import test_tabs { css }
+import ../calendar { march }
+import ./driving { open_at, today }
+
+with test_tabs
+
+test "the log merges the sites' events, latest first, and marks the trouble" {
+  tab = open_at(march(13, 11))
+  expect tab.count(css(".log li")) == 19
+  expect tab.texts(css(".log b"))[..8] == [
+    "Renewal attempted",
+    "mx-3 reloaded and moved",
+    "mx-2 reloaded the old file",
+    "mx-1 reloaded and moved",
+    "File copied to mx-3",
+    "Copy to mx-2 failed",
+    "File copied to mx-1",
+    "New certificate issued, good to Jun 9",
+  ]
+  expect tab.texts(css(".log .is-trouble small")) == [
+    "mail.jam.example · Fri Mar 12, 14:00",
+    "mail.jam.example · Thu Mar 11, 20:00",
+    "api.jam.example · Sun Mar 7, 03:00",
+  ]
+}
+
+test "a line of the log goes back to its event, once the badge has landed" {
+  tab = open_at(march(30, 0))
+  tab.click(css(".log b", text: "web-2 reloaded and moved"))
+  expect today(tab) == "Wed Mar 3, 20:00" and tab.count(css(".is-airborne")) == 0
+  expect tab.texts(css(".log b"))[0] == "web-2 reloaded and moved"
+}
+
+test "stepping goes through the events, and back to the start" {
+  tab = open_at(0)
+  for time in ["Tue Mar 2, 02:00", "Tue Mar 2, 15:00", "Tue Mar 2, 18:00", "Wed Mar 3, 12:00"] {
+    tab.click("Next event")
+    expect today(tab) == time
+  }
+
+  for _ in 0..4 { tab.click("Previous event") }
+  expect tab.is_disabled("Previous event") and tab.count(css(".log li")) == 0
+}

@@ -16,6 +16,9 @@
   --uneasy: light-dark(#945200, #ffc764);
   --bad: light-dark(#c2162e, #ff8f9a);
   --lifted: 0 6px 24px #2a213829;
+
+  /* How much of the bottom of the window a chosen badge has to stay clear of. */
+  --covered-height: 100px;
 }
 
 body { background: var(--desk); }
@@ -35,13 +38,14 @@ body { background: var(--desk); }
 .masthead h1 span { color: var(--primary-text); }
 .masthead p { margin: 0; color: var(--muted-foreground); }
 
-main { display: grid; grid-template: "stage details" / minmax(0, 1fr) 330px; gap: 12px; }
+main { display: grid; grid-template: "stage story" auto "stage details" 1fr / minmax(0, 1fr) 330px; gap: 12px; }
 
 /* The stage sets the height, and whatever is beside it scrolls. */
 .details { grid-area: details; display: flex; flex-direction: column; contain: size; }
 
 @media (max-width: 900px) {
-  main { grid-template: "stage" "details" 340px / minmax(0, 1fr); }
+  :root { --covered-height: min(560px, 70dvh); }
+  main { grid-template: "story" "stage" "details" 340px / minmax(0, 1fr); }
 
   /* With no room beside the stage, a server's card floats just above the controls. */
   .details.is-inspecting {

@@ -3,6 +3,7 @@ import widgets/tooltips { Tooltips }
 import ./selection
 import ./views/inspector { Inspector }
 import ./views/log { EventLog }
+import ./views/narrator { Narrator }
 import ./views/stage { Stage }
 import ./views/totals { Totals }
 import ./views/transport { Transport }
@@ -19,6 +20,7 @@ view Page() {
       <Totals/>
     </header>
     <main>
+      <Narrator/>
       <Stage/>
       <div class="details" class.is-inspecting={selection.chosen is not none}>
         if selection.chosen is some(pick) { <Inspector pick={pick}/> } else { <EventLog/> }

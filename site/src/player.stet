@@ -4,12 +4,14 @@ import ./journal
 import ./pace { Speed }
 import ./playhead { Playhead }
 import ./season
+import ./story
 
 // A hidden tab gets no frames, and shouldn't leap ahead when it comes back.
 const longest_frame_ms = 250.0
 
 var head = Playhead()
 pub var speed = Speed.normal
+pub var pauses_at_chapters = false
 
 pub live now = @head.now
 pub live is_playing = @head.is_playing
@@ -21,6 +23,10 @@ pub fn next_event() { seek(journal.next_stop(@now)) }
 
 pub fn previous_event() { seek(journal.previous_stop(@now)) }
 
+pub fn next_chapter() { seek(story.next_start(@now)) }
+
+pub fn previous_chapter() { seek(story.previous_start(@now)) }
+
 pub fn pause() { @head.pause() }
 
 pub fn toggle() {
@@ -28,6 +34,8 @@ pub fn toggle() {
 }
 
 pub fn set_speed(chosen: Speed) { @speed = chosen }
+
+pub fn set_pauses_at_chapters(is_on: Bool) { @pauses_at_chapters = is_on }
 
 task play {
   run while @is_playing
@@ -42,6 +50,6 @@ task play {
     minutes_due += seconds * F64(pace.minutes_a_second(@speed, @now))
     minutes = minutes_due.floor().to_int_clamped(0, season.end)
     minutes_due -= F64(minutes)
-    @head.advance(minutes, season.end)
+    @head.advance(minutes, if @pauses_at_chapters { story.next_start(@now) } else { season.end })
   }
 }

@@ -12,6 +12,17 @@ pub const scripts: List<Script> = [
 
 pub fn at(now: Minute) -> List<Snapshot> { scripts.map(script => script.at(now)) }
 
+// One of the season's servers.
+pub data Pick { site: Size, seat: Size }
+
+pub fn find(name: Str) -> Pick? {
+  for site, script in scripts {
+    if script.servers.find(name) is some(seat) { return Pick { site, seat } }
+  }
+
+  none
+}
+
 fn event(at: Minute, step: Step, note: Str = "") -> Event { Event { at, step, note } }
 
 fn by_the_book() -> Script {

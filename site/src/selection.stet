@@ -1,7 +1,6 @@
 // Which server is being inspected. It stays chosen as the time changes.
 import ./player
-
-pub data Pick { site: Size, seat: Size }
+import ./season { Pick }
 
 pub var chosen: Pick? = none
 
@@ -13,9 +12,12 @@ pub fn toggle(pick: Pick) {
 pub fn inspect(pick: Pick) {
   @chosen = pick
   player.pause()
+  Window.scroll_into_view(badge_id(pick))
 }
 
 pub fn close() {
-  if @chosen is some(pick) { Window.focus("badge-{pick.site}-{pick.seat}") }
+  if @chosen is some(pick) { Window.focus(badge_id(pick)) }
   @chosen = none
 }
+
+pub fn badge_id(pick: Pick) -> HtmlName { "badge-{pick.site}-{pick.seat}" }

@@ -7,6 +7,7 @@
   min-height: 0;
   translate: -50%;
   border-radius: 14px;
+  scroll-margin-block: 110px var(--covered-height);
   cursor: pointer;
   transition: none;
 }

@@ -4,7 +4,8 @@ import ../camera { Camera }
 import ../diagnosis { Standing }
 import ../layout
 import ../replay { Snapshot }
-import ../selection { Pick }
+import ../season { Pick }
+import ../selection
 
 pub view Badge(snapshot: Snapshot, pick: Pick, camera: Camera) {
   seat = pick.seat
@@ -14,7 +15,7 @@ pub view Badge(snapshot: Snapshot, pick: Pick, camera: Camera) {
   time_left = time_left_text(snapshot.minutes_left(seat))
 
   <button
-    id="badge-{pick.site}-{seat}"
+    id={selection.badge_id(pick)}
     class="plain owl is-{standing.name}"
     class.is-airborne={pose.is_airborne}
     data-server={server.name}

@@ -5,7 +5,8 @@ import ../checklist { Check }
 import ../diagnosis
 import ../player
 import ../replay { Snapshot }
-import ../selection { Pick }
+import ../season { Pick }
+import ../selection
 
 pub view Inspector(pick: Pick) {
   (snapshot, seat) = (player.snapshots[pick.site], pick.seat)

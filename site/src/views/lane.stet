@@ -4,7 +4,7 @@ import ../calendar { date_text, time_left_text }
 import ../camera { Camera }
 import ../progress
 import ../replay { Snapshot }
-import ../selection { Pick }
+import ../season { Pick }
 import ./badge { Badge }
 import ./ribbon { Ribbon }
 

@@ -13,6 +13,26 @@
 .scrubber { flex: 1 1 320px; }
 .scrubber input { display: block; width: 100%; margin: 0; }
 
+/* The margin is half of the slider's thumb, so that each mark lines up with it. */
+.chapters { position: relative; height: 20px; margin: -2px 8px 0; }
+.chapters button {
+  position: absolute;
+  display: block;
+  width: 20px;
+  min-height: 0;
+  translate: -50%;
+  border-radius: 50%;
+  background: var(--line);
+  font-size: 10px;
+  font-weight: 700;
+  line-height: 20px;
+  text-align: center;
+  transition: none;
+}
+.chapters .is-uneasy { background: #ffc53d; color: var(--ink); }
+.chapters .is-bad { z-index: 1; background: var(--alarm); color: white; }
+.chapters [aria-current] { box-shadow: 0 0 0 2px var(--primary); }
+
 .buttons { display: flex; align-items: center; gap: 2px; }
 .play { width: 100px; min-height: 40px; border-radius: 20px; font-weight: 700; }
 
@@ -33,4 +53,8 @@
 @media (max-width: 900px) {
   .transport { justify-content: space-between; column-gap: 6px; padding-inline: 10px; }
   .scrubber { order: -1; flex-basis: 100%; }
+}
+
+@media (max-width: 600px) {
+  .chapters .is-calm { display: none; }
 }

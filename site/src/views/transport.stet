@@ -4,6 +4,7 @@ import ../calendar { hour, moment_text }
 import ../pace { Speed }
 import ../player
 import ../season
+import ../story
 
 pub view Transport() {
   <section class="transport panel" aria-label="Playback">
@@ -69,5 +70,24 @@ view Scrubber() {
       value={player.now / hour}
       on.input={player.seek(value * hour)}
     />
+    <ChapterMarks/>
   </div>
+}
+
+view ChapterMarks() {
+  <nav class="chapters" aria-label="Chapters">
+    for index, chapter in story.chapters {
+      <button
+        class="plain is-{chapter.tone.name}"
+        aria-label="Chapter {index + 1}: {chapter.title}"
+        aria-current={if index == story.index_at(player.now) { "step" }}
+        data-tip={chapter.title}
+        data-tip-side="top"
+        style.left="{100.0 * F64(chapter.at) / F64(season.end)}%"
+        on.click={player.seek(chapter.at)}
+      >
+        "{index + 1}"
+      </button>
+    }
+  </nav>
 }

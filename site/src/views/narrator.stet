@@ -1,0 +1,51 @@
+// The current chapter of the story.
+import icons { Icon }
+import ../player
+import ../season
+import ../selection
+import ../story
+
+pub view Narrator() {
+  index = story.index_at(player.now)
+  chapter = story.chapters[index]
+
+  <section class="narrator panel is-{chapter.tone.name}" aria-label="Story">
+    <header>
+      <small>"Chapter {index + 1} of {story.chapters.size}"</small>
+      <button
+        class="ghost icon small"
+        aria-label="Previous chapter"
+        disabled={player.now == 0}
+        on.click={player.previous_chapter()}
+      >
+        <Icon name={icons.chevron_left}/>
+      </button>
+      <button
+        class="ghost icon small"
+        aria-label="Next chapter"
+        disabled={player.now == season.end}
+        on.click={player.next_chapter()}
+      >
+        <Icon name={icons.chevron_right}/>
+      </button>
+    </header>
+    <div class="words" aria-live="polite">
+      <h2>{chapter.title}</h2>
+      <p>{chapter.text}</p>
+    </div>
+    <footer>
+      <label>
+        <input
+          type="checkbox"
+          role="switch"
+          checked={player.pauses_at_chapters}
+          on.change={player.set_pauses_at_chapters(checked)}
+        />
+        "Pause at each chapter"
+      </label>
+      if chapter.subject is some(pick) {
+        <button class="link" on.click={selection.inspect(pick)}>"Show me"</button>
+      }
+    </footer>
+  </section>
+}

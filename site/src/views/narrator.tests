@@ -1,0 +1,61 @@
+import test_tabs { BrowserTab, css, wait }
+import ../calendar { april, march }
+import ./driving { open_at, scrub, today }
+
+with test_tabs
+
+fn title(tab: BrowserTab) -> Text { tab.texts(css(".narrator h2"))[0] }
+
+test "the outage's chapter begins at the minute that its server goes down" {
+  tab = open_at(april(17, 21))
+  expect title(tab) == "The near miss"
+  tab.click(each("Next chapter", "Chapter 10: The outage"))
+  expect title(tab) == "The outage" and today(tab) == "Sat Apr 17, 22:00"
+  expect tab.texts(css(".site-3 .time-left dd")) == ["60 days", "expired"]
+  tab.click("Show me")
+  expect tab.texts(css(".inspector h2")) == ["shop-3 shop.jam.example"]
+  expect tab.texts(css(".standing > *")) == ["expired", "Down"]
+  tab.click("Previous chapter")
+  expect today(tab) == "Sat Apr 10, 05:00"
+}
+
+test "each chapter points to a server that's in the state it describes, with nothing in midair" {
+  tab = open_at(0)
+  var seen = List<Text>()
+  while tab.is_enabled("Next chapter") {
+    tab.click("Next chapter")
+    tab.click("Show me")
+    seen.push(tab.name_of(css(".owl[aria-pressed=true]")))
+    expect tab.count(css(".is-airborne, .roll")) == 0
+  }
+
+  expect seen == [
+    "web-1: 29 days, Waiting its turn",
+    "api-1: 30 days, Up to date",
+    "mx-2: 28 days, Straggling",
+    "shop-3: 28 days, Straggling",
+    "api-2: 88 days, Up to date",
+    "cdn-2: 27 days, Straggling",
+    "mx-2: 5 days, Under a week left",
+    "mx-2: 60 days, Up to date",
+    "shop-3: expired, Down",
+    "shop-3: 58 days, Up to date",
+    "cdn-4: 3 days, Under a week left",
+  ]
+}
+
+test "playing runs through a chapter, unless it's been asked to pause there" {
+  tab = open_at(march(6, 0))
+  tab.set_frame_rate(4)
+  tab.click("Play")
+  wait(3s)
+  expect title(tab) == "No ribbon to hop to" and tab.is_visible("Pause")
+
+  scrub(tab, march(6, 0))
+  tab.click("Pause at each chapter")
+  for start in ["Sun Mar 7, 03:00", "Sat Mar 13, 04:00"] {
+    tab.click("Play")
+    wait(10s)
+    expect today(tab) == start
+  }
+}

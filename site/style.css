@@ -2,8 +2,6 @@
 
 @palette { color: #6b3fd4; gray: warm }
 
-/* Nothing that shows the season may have a CSS transition or animation. Those run on the viewer's
-   clock, so a moment would look different depending on how it was reached. */
 :root {
   --font-sans: ui-rounded, "Nunito", "Segoe UI", Roboto, Helvetica, Arial, sans-serif;
   --radius: 10px;
@@ -21,7 +19,11 @@
   --covered-height: 100px;
 }
 
-body { background: var(--desk); }
+html, body { background: var(--desk); }
+
+/* Nothing that shows the season may have a CSS transition or animation. Those run on the viewer's
+   clock, so a moment would look different depending on how it was reached. */
+.page * { transition: none; }
 
 .site-0 { --hue: #35d0ab; --hue-text: light-dark(#08705a, #6ee7c9); }
 .site-1 { --hue: #b495ff; --hue-text: light-dark(#6238c4, #c9b3ff); }
@@ -50,10 +52,10 @@ main { display: grid; grid-template: "stage story" auto "stage details" 1fr / mi
   /* With no room beside the stage, a server's card floats just above the controls. */
   .details.is-inspecting {
     position: fixed;
-    inset: auto 8px 122px;
+    inset: auto 8px 128px;
     z-index: 11;
     max-width: 420px;
-    max-height: calc(100dvh - 130px);
+    max-height: calc(100dvh - 136px);
     margin-left: auto;
     border-radius: 16px;
     box-shadow: var(--lifted);
@@ -62,5 +64,7 @@ main { display: grid; grid-template: "stage story" auto "stage details" 1fr / mi
 }
 
 @media (max-width: 600px) {
-  .page { padding-inline: 8px; }
+  .page { gap: 8px; padding: 10px 8px 0; font-size: 14px; }
+  .masthead p { font-size: 12px; }
+  main { gap: 8px; }
 }

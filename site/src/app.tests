@@ -1,4 +1,6 @@
-import test_tabs { css, open_tab }
+import test_tabs { css, open_blank_tab, open_tab }
+import ./calendar { april }
+import ./views/driving { owl, scrub }
 
 with test_tabs
 
@@ -8,4 +10,18 @@ test "the page opens on the first minute, with one ribbon for each site" {
   expect tab.texts(css(".lane h2"))
     == ["www", "api", "mail", "shop", "cdn"].map(name => "{name}.jam.example")
   expect tab.texts(css(".ribbon")) == [1, 6, 10, 17, 29].map(date => "expires Apr {date}")
+}
+
+test "on a phone, a tapped server, its card and the controls are all in sight together" {
+  tab = open_blank_tab()
+  tab.add_touch_screen()
+  tab.resize(each(320, 390), 740)
+  tab.visit("/")
+  scrub(tab, april(18, 0))
+  tab.tap("Show me")
+  (badge, card) = (tab.bounding_box(owl("shop-3")), tab.bounding_box(css(".inspector")))
+  expect 0.0 <= badge.y and badge.y + badge.height <= card.y
+  expect card.y + card.height <= tab.bounding_box(css(".transport")).y
+  expect tab.bounding_box(css(".today time")).y >= 0.0
+  expect not tab.overflows_horizontally(css("html"))
 }

@@ -1,7 +1,8 @@
 // Turns times into pixels across the stage, and back.
 import ./calendar { Minute, day }
 
-const widest_seat = 50.0
+const usual_seat_width = 50.0
+const widest_seat = 62.0
 const most_seats = 4.0
 
 // A wide stage shows everything up to the last expiry. A narrow one keeps today in its middle.
@@ -14,13 +15,14 @@ pub data Camera { width: F64, origin: F64, day_width: F64, seat_width: F64, is_n
 
 pub fn Camera.new(width: F64, now: Minute) -> Camera {
   if width >= least_wide_width {
-    origin = most_seats * widest_seat + 16.0
+    seat_width = (width / 20.0).clamp(usual_seat_width, widest_seat)
+    origin = most_seats * seat_width + 16.0
     day_width = (width - origin) / days_to_last_expiry
-    return Camera { width, origin, day_width, seat_width: widest_seat, is_narrow: false }
+    return Camera { width, origin, day_width, seat_width, is_narrow: false }
   }
 
   // A full row of badges has to fit on either side of today's line.
-  seat_width = min(widest_seat, width / (2.0 * most_seats))
+  seat_width = min(usual_seat_width, width / (2.0 * most_seats))
   origin = width / 2.0 - in_days(now) * narrow_day_width
   Camera { width, origin, day_width: narrow_day_width, seat_width, is_narrow: true }
 }

@@ -39,7 +39,7 @@ pub view Badge(snapshot: Snapshot, pick: Pick, camera: Camera) {
       <text class="name" x="25" y="24.5">{server.name}</text>
       <text class="left" x="25" y="34.5">{time_left}</text>
       if server.on_disk != server.serving {
-        <path class="file" d="M39 4h7l3 3v10H39ZM41.5 10h5m-5 3h5"/>
+        <path class="file" d="M1 4h7l3 3v10H1ZM3.5 10h5m-5 3h5"/>
       }
     </svg>
   </button>

@@ -1,5 +1,6 @@
 .lane {
-  --level-height: 56px;
+  /* The ten ribbons share whatever height the masthead, the ruler and the controls leave. */
+  --level-height: clamp(47px, (100svh - 275px) / 10, 72px);
   --ribbon-height: 17px;
   --floor: 6px;
   --wash: color-mix(in srgb, var(--hue) 7%, var(--paper));
@@ -8,7 +9,7 @@
   background: var(--wash);
 }
 .is-failing { --wash: color-mix(in srgb, var(--alarm) 18%, var(--paper)); }
-.tracks { position: relative; height: 124px; }
+.tracks { position: relative; height: calc(2 * var(--level-height) + 12px); }
 
 header { position: absolute; top: 9px; left: 14px; }
 h2 { margin: 0; color: var(--hue-text); font-size: 15px; font-weight: 700; line-height: 20px; }
@@ -40,7 +41,7 @@ dd { margin: 0; font-size: 16px; font-weight: 700; font-variant-numeric: tabular
 }
 
 /* The ribbons slide past on a narrow stage, so the words need a row of their own. */
-.is-narrow { display: grid; grid-template-columns: 1fr auto; padding-top: 6px; }
+.is-narrow { --level-height: 50px; display: grid; grid-template-columns: 1fr auto; padding-top: 6px; }
 .is-narrow :is(header, .time-left) { position: static; display: block; padding-inline: 10px; }
 .is-narrow .time-left div { display: flex; align-items: baseline; justify-content: end; gap: 5px; }
 .is-narrow :is(h2, dd) { font-size: 13px; }

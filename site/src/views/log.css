@@ -4,7 +4,7 @@ p { margin: 0; padding-inline: 16px; color: var(--muted-foreground); }
 
 ol { margin: 0; padding: 0 6px 6px; overflow-y: auto; list-style: none; }
 li { margin: 0; }
-button { position: relative; display: grid; width: 100%; padding: 5px 8px 5px 26px; border-radius: 8px; font-size: 13px; line-height: 1.35; text-align: left; }
+button { position: relative; display: grid; justify-content: start; gap: 0; width: 100%; padding: 5px 8px 5px 26px; border-radius: 8px; font-size: 13px; line-height: 1.35; text-align: left; }
 button:hover { background: color-mix(in srgb, var(--hue) 14%, transparent); }
 button::before { content: ""; position: absolute; top: 9px; left: 10px; width: 9px; height: 9px; border-radius: 50%; background: var(--hue); }
 small { color: var(--muted-foreground); font-size: 11px; }

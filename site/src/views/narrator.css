@@ -19,3 +19,7 @@ p { margin: 0; font-size: 14px; line-height: 20px; }
 footer { display: flex; align-items: center; justify-content: space-between; height: 28px; }
 label { font-size: 13px; font-weight: 400; }
 .link { font-weight: 700; }
+
+@media (560px <= width <= 900px) {
+  .words { min-height: 90px; }
+}

@@ -16,14 +16,16 @@
 .today {
   position: absolute;
   inset-block: 7px 0;
-  z-index: 1;
   width: 2px;
   margin-left: -1px;
   background: var(--foreground);
   pointer-events: none;
 }
 .today time {
-  position: absolute;
+  position: sticky;
+  top: 4px;
+  z-index: 4;
+  display: block;
   width: 144px;
   translate: -50%;
   border-radius: 12px;

@@ -27,7 +27,6 @@
   font-weight: 700;
   line-height: 20px;
   text-align: center;
-  transition: none;
 }
 .chapters .is-uneasy { background: #ffc53d; color: var(--ink); }
 .chapters .is-bad { z-index: 1; background: var(--alarm); color: white; }
@@ -56,5 +55,9 @@
 }
 
 @media (max-width: 600px) {
+  .transport { bottom: 0; column-gap: 0; margin-inline: -8px; padding-inline: 8px; border-radius: 16px 16px 0 0; }
   .chapters .is-calm { display: none; }
+  .buttons { gap: 0; }
+  .play { width: 86px; padding: 0; font-size: 14px; }
+  .segmented button { min-width: 0; width: clamp(28px, 9vw, 44px); padding: 0; font-size: 13px; }
 }

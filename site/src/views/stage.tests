@@ -1,0 +1,51 @@
+import test_tabs { BrowserTab, css, wait }
+import ../calendar { april, hour, march }
+import ../season
+import ./driving { open_at, owl, scrub, today }
+
+with test_tabs
+
+// All the words, where everything on the stage is, and how each badge is drawn.
+fn picture(tab: BrowserTab) -> List<Text> {
+  var parts = tab.texts(css(".masthead, main"))
+  for box in tab.bounding_boxes(css("#stage *")) {
+    parts.push("{box.x} {box.y} {box.width} {box.height}")
+  }
+
+  for name in season.scripts.flat_map(script => script.servers) {
+    parts.push(tab.attribute(owl(name), "class") else panic("{name} has no class"))
+  }
+
+  parts
+}
+
+test "a moment looks the same whether it's played to, jumped to or rewound to" {
+  set_time_limit(120s)
+
+  // In the middle of an unrolling, of a hop, of a useless reload and of the outage.
+  moment = each(march(19, 3), march(20, 7), april(4, 13), april(18, 18))
+  is_slow = moment == april(18, 18)
+
+  // The first frame only starts the clock, and each of the eight after it is a quarter second.
+  tab = open_at(moment - hour * if is_slow { 12 } else { 36 })
+  tab.resize(1440, 1000)
+  tab.click(owl("shop-3"))
+  tab.set_frame_rate(4)
+  tab.click("Play")
+  for _ in 0..30 {
+    if today(tab) != moment_text(moment) { wait(100ms) }
+  }
+
+  tab.click("Pause")
+  expect today(tab) == moment_text(moment)
+  played = picture(tab)
+  for from in [0, season.end, moment + hour] {
+    scrub(tab, from)
+    expect picture(tab) != played
+    scrub(tab, moment)
+    expect picture(tab) == played
+  }
+
+  wait(5s)
+  expect picture(tab) == played
+}

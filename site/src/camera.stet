@@ -29,4 +29,8 @@ pub fn Camera.new(width: F64, now: Minute) -> Camera {
 
 pub fn Camera.x(self, at: Minute) -> F64 { @origin + in_days(at) * @day_width }
 
+pub fn Camera.time_at(self, x: F64) -> Minute {
+  ((x - @origin) / @day_width * F64(day)).round().to_int() else panic("the position isn't finite")
+}
+
 fn in_days(at: Minute) -> F64 { F64(at) / F64(day) }

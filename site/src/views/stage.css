@@ -1,18 +1,6 @@
 .stage { grid-area: stage; overflow: clip; }
 #stage { position: relative; isolation: isolate; }
 
-.ruler { position: relative; height: 50px; user-select: none; }
-.ruler span {
-  position: absolute;
-  bottom: 0;
-  padding: 0 0 2px 5px;
-  border-left: 1px solid var(--muted-foreground);
-  color: var(--muted-foreground);
-  font-size: 11px;
-  line-height: 14px;
-  white-space: nowrap;
-}
-
 .today {
   position: absolute;
   inset-block: 7px 0;

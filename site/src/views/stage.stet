@@ -1,12 +1,10 @@
 // The timeline: a ruler, a lane for each site, and today's line across them all.
 import page
-import ../calendar { date_of, date_text, day, moment_text }
+import ../calendar { moment_text }
 import ../camera { Camera }
 import ../player
 import ./lane { Lane }
-
-// The first and the fifteenth of each month that can come into view.
-const ruler_marks = List.filled_by(140, i => (i - 28) * day).filter(at => date_of(at).day is 1 | 15)
+import ./ruler { Ruler }
 
 pub view Stage() {
   var width = 1000.0
@@ -27,12 +25,4 @@ pub view Stage() {
       </div>
     </div>
   </section>
-}
-
-view Ruler(camera: Camera) {
-  <div class="ruler" aria-hidden="true">
-    for at in ruler_marks {
-      <span style.left="{camera.x(at)}px">{date_text(at)}</span>
-    }
-  </div>
 }

@@ -1,0 +1,41 @@
+import test_tabs { BrowserTab, css, open_blank_tab }
+import ../calendar { march }
+import ./driving { open_at, scrub, today }
+
+with test_tabs
+
+// How far along the ruler today's line is.
+fn line_x(tab: BrowserTab) -> F64 {
+  line = tab.bounding_box(css(".today"))
+  line.x + line.width / 2.0 - tab.bounding_box(css(".ruler")).x
+}
+
+test "today's line follows a drag along the ruler, as far as the season goes" {
+  tab = open_at(0)
+  tab.resize(1440, 900)
+  tab.point_at(css(".ruler"), 400.0, 40.0)
+  expect today(tab) == "Mon Mar 1, 00:00"
+  tab.pointer_down()
+  expect (line_x(tab) - 400.0).abs() < 1.0
+  tab.point_at(css(".ruler"), 900.0, 40.0)
+  tab.pointer_up()
+  tab.point_at(css(".ruler"), 300.0, 40.0)
+  expect today(tab) == "Mon Apr 26, 00:00"
+}
+
+test "a finger picks up the flag without a jump, and a panning stage doesn't run away with it" {
+  tab = open_blank_tab()
+  tab.add_touch_screen()
+  tab.resize(390, 800)
+  tab.visit("/")
+  scrub(tab, march(10, 12))
+  x = line_x(tab) + 40.0
+  tab.finger_down(css(".ruler"), x, 20.0)
+  expect today(tab) == "Wed Mar 10, 12:00"
+  for moved in [28.0, 56.0] { tab.finger_move(css(".ruler"), x + moved, 20.0) }
+  expect today(tab) == "Sat Mar 20, 12:00"
+
+  tab.cancel_touch()
+  tab.point_at(css(".ruler"), 20.0, 40.0)
+  expect today(tab) == "Sat Mar 20, 12:00"
+}

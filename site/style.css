@@ -35,7 +35,8 @@ html, body { background: var(--desk); }
 
 .page { display: flex; flex-direction: column; gap: 12px; max-width: 1680px; margin: auto; padding: 12px 20px 8px; }
 
-.masthead { display: flex; flex-wrap: wrap; align-items: center; justify-content: space-between; gap: 8px 24px; }
+.masthead { display: flex; flex-wrap: wrap; align-items: center; gap: 8px; }
+.masthead hgroup { flex: 1 1 240px; }
 .masthead h1 { font-size: clamp(22px, 5vw, 28px); font-weight: 800; line-height: 1.15; }
 .masthead h1 span { color: var(--primary-text); }
 .masthead p { margin: 0; color: var(--muted-foreground); }

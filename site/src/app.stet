@@ -1,6 +1,10 @@
+import icons { Icon }
 import site
 import widgets/tooltips { Tooltips }
+import ./keyboard
+import ./player
 import ./selection
+import ./views/guide { Guide }
 import ./views/inspector { Inspector }
 import ./views/log { EventLog }
 import ./views/narrator { Narrator }
@@ -11,12 +15,24 @@ import ./views/transport { Transport }
 const config = site.Config { base: "./" }
 
 view Page() {
-  <div class="page">
+  var shows_guide = false
+
+  <div class="page" on.keydown={keyboard.press(event)}>
     <header class="masthead">
       <hgroup>
         <h1>"Renewed " <span>"and actually served"</span></h1>
         <p>"How a site goes down a month after its certificate was renewed."</p>
       </hgroup>
+      <button
+        class="ghost"
+        aria-label="Guide"
+        on.click={
+          player.pause()
+          @shows_guide = true
+        }
+      >
+        <Icon name={icons.book_open}/><span class="wide-only">"Guide"</span>
+      </button>
       <Totals/>
     </header>
     <main>
@@ -28,5 +44,6 @@ view Page() {
     </main>
     <Transport/>
     <Tooltips/>
+    if @shows_guide { <Guide on.close={@shows_guide = false}/> }
   </div>
 }

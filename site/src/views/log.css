@@ -1,6 +1,6 @@
 .log { display: flex; flex: 1; flex-direction: column; min-height: 0; overflow: hidden; outline: none; }
 h2 { margin: 0; padding: 12px 16px 6px; font-size: 14px; font-weight: 700; }
-p { margin: 0; padding-inline: 16px; color: var(--muted-foreground); }
+.opening { padding: 6px 16px 12px; overflow-y: auto; }
 
 ol { margin: 0; padding: 0 6px 6px; overflow-y: auto; list-style: none; }
 li { margin: 0; }

@@ -3,14 +3,17 @@ import ../calendar { moment_text }
 import ../journal { Entry }
 import ../player
 import ../season
+import ./legend { Legend }
 
 pub view EventLog() {
   live entries = journal.entries(player.snapshots)
 
   <section class="log panel" aria-labelledby="log-title" tabindex="-1">
-    <h2 id="log-title">"What has happened"</h2>
+    <h2 id="log-title">
+      if @entries.is_empty() { "What to watch for" } else { "What has happened" }
+    </h2>
     if @entries.is_empty() {
-      <p>"Nothing yet. Press Play."</p>
+      <div class="opening"><Legend/></div>
     } else {
       <ol id="log">
         for entry in @entries { <Line entry={entry}/> }

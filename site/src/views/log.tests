@@ -6,7 +6,7 @@ with test_tabs
 
 test "the log merges the sites' events, latest first, and marks the trouble" {
   tab = open_at(march(13, 11))
-  expect tab.count(css(".log li")) == 19
+  expect tab.count(css("#log li")) == 19
   expect tab.texts(css(".log b"))[..8] == [
     "Renewal attempted",
     "mx-3 reloaded and moved",
@@ -39,5 +39,5 @@ test "stepping goes through the events, and back to the start" {
   }
 
   for _ in 0..4 { tab.click("Previous event") }
-  expect tab.is_disabled("Previous event") and tab.count(css(".log li")) == 0
+  expect tab.is_disabled("Previous event") and tab.count(css("#log li")) == 0
 }

@@ -1,0 +1,44 @@
+import test_tabs { css }
+import ./calendar { march }
+import ./views/driving { open_at, owl, today }
+
+with test_tabs
+
+test "each key moves the time as the guide says" {
+  tab = open_at(march(10, 0))
+  steps = [
+    ("right", "Thu Mar 11, 00:00"),
+    ("shift+right", "Thu Mar 11, 01:00"),
+    (".", "Thu Mar 11, 04:00"),
+    ("n", "Sat Mar 13, 04:00"),
+    (",", "Fri Mar 12, 20:00"),
+    ("left", "Thu Mar 11, 20:00"),
+    ("shift+left", "Thu Mar 11, 19:00"),
+    ("p", "Sun Mar 7, 03:00"),
+  ]
+  for (key, time) in steps {
+    tab.press(key)
+    expect today(tab) == time
+  }
+}
+
+test "Space plays, unless it's pressing a badge, whose card Escape closes" {
+  tab = open_at(march(10, 0))
+  tab.press("space")
+  expect tab.is_visible("Pause")
+  tab.press_in(owl("mx-2"), "space")
+  expect tab.count(css(".inspector")) == 1
+  tab.press("escape")
+  expect tab.count(css(".inspector")) == 0
+}
+
+test "the guide pauses the replay, and keeps its keys from it" {
+  tab = open_at(march(10, 0))
+  tab.click("Play")
+  tab.click("Guide")
+  paused_at = today(tab)
+  tab.press("n")
+  expect tab.is_visible("Forward a day")
+  tab.click("Close the guide")
+  expect not tab.is_visible("Forward a day") and tab.is_visible("Play") and today(tab) == paused_at
+}

@@ -1,0 +1,39 @@
+// How to read the picture, what to take away from it, and the keys.
+import icons { Icon }
+import widgets/dialog { Dialog }
+import widgets/shortcuts
+import ../keyboard
+import ./legend { Legend }
+
+const ask_the_disk = "openssl x509 -in cert.pem -noout -enddate"
+
+const ask_the_server = "echo | openssl s_client -connect shop-3:443 -servername shop.jam.example"
+  + " | openssl x509 -noout -enddate"
+
+pub view Guide(on.close) {
+  <Dialog class="guide" aria-label="Guide to the replay" on.close={on.close()}>
+    <header>
+      <h2>"Guide to the replay"</h2>
+      <button class="ghost icon" aria-label="Close the guide" on.click={on.close()}>
+        <Icon name={icons.x}/>
+      </button>
+    </header>
+    <div class="halves">
+      <div><h3>"The owls"</h3><Legend/></div>
+      <div class="wide-only"><h3>"Keys"</h3><shortcuts.Sheet commands={keyboard.commands}/></div>
+    </div>
+    <div>
+      <h3>"Catching a real straggler"</h3>
+      <p>
+        <b>"On paper "</b>
+        "is the newest certificate's time left. It's all that its file can tell you:"
+      </p>
+      <pre>{ask_the_disk}</pre>
+      <p>
+        <b>"Actually served "</b>
+        "is the least that any server has left. Ask each one directly, since a load balancer may hand you a healthy one:"
+      </p>
+      <pre>{ask_the_server}</pre>
+    </div>
+  </Dialog>
+}

@@ -31,13 +31,15 @@ html, body { background: var(--desk); }
 .site-3 { --hue: #ff86b8; --hue-text: light-dark(#b32064, #ffa6cb); }
 .site-4 { --hue: #ffbb33; --hue-text: light-dark(#8a5a00, #ffd070); }
 
+.toasts { --toasts-inset: auto 1rem 8.5rem auto; }
+
 .panel { border: 1px solid var(--line); border-radius: 16px; background: var(--paper); }
 
 .page { display: flex; flex-direction: column; gap: 12px; max-width: 1680px; margin: auto; padding: 12px 20px 8px; }
 
 .masthead { display: flex; flex-wrap: wrap; align-items: center; gap: 8px; }
-.masthead hgroup { flex: 1 1 240px; }
-.masthead h1 { font-size: clamp(22px, 5vw, 28px); font-weight: 800; line-height: 1.15; }
+.masthead hgroup { flex: 1 1 190px; }
+.masthead h1 { font-size: clamp(19px, 4.5vw, 28px); font-weight: 800; line-height: 1.15; }
 .masthead h1 span { color: var(--primary-text); }
 .masthead p { margin: 0; color: var(--muted-foreground); }
 
@@ -66,6 +68,7 @@ main { display: grid; grid-template: "stage story" auto "stage details" 1fr / mi
 
 @media (max-width: 600px) {
   .page { gap: 8px; padding: 10px 8px 0; font-size: 14px; }
+  .masthead { column-gap: 0; }
   .masthead p { font-size: 12px; }
   main { gap: 8px; }
 }

@@ -1,5 +1,6 @@
 import icons { Icon }
 import site
+import widgets/toasts { ToastList }
 import widgets/tooltips { Tooltips }
 import ./keyboard
 import ./player
@@ -8,6 +9,7 @@ import ./views/guide { Guide }
 import ./views/inspector { Inspector }
 import ./views/log { EventLog }
 import ./views/narrator { Narrator }
+import ./views/share { ShareButton }
 import ./views/stage { Stage }
 import ./views/totals { Totals }
 import ./views/transport { Transport }
@@ -33,6 +35,7 @@ view Page() {
       >
         <Icon name={icons.book_open}/><span class="wide-only">"Guide"</span>
       </button>
+      <ShareButton/>
       <Totals/>
     </header>
     <main>
@@ -44,6 +47,7 @@ view Page() {
     </main>
     <Transport/>
     <Tooltips/>
+    <ToastList/>
     if @shows_guide { <Guide on.close={@shows_guide = false}/> }
   </div>
 }

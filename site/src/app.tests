@@ -25,3 +25,8 @@ test "on a phone, a tapped server, its card and the controls are all in sight to
   expect tab.bounding_box(css(".today time")).y >= 0.0
   expect not tab.overflows_horizontally(css("html"))
 }
+
+test "the page survives being used at random" {
+  set_time_limit(120s)
+  open_tab("/").run_random_steps(60)
+}

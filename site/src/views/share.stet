@@ -1,0 +1,34 @@
+// Copies a link to the moment that's showing, and opens such links.
+import browser { window }
+import icons { Icon }
+import router
+import widgets/toasts
+import ../bookmark { Bookmark }
+import ../player
+import ../selection
+
+task open_link {
+  restart on router.fragment()
+
+  linked = bookmark.parse(router.fragment()) else return
+  player.seek(linked.at)
+  if linked.pick is some(pick) { selection.inspect(pick) } else { selection.close() }
+}
+
+action copy_link() {
+  skip if running
+
+  here = Bookmark { at: player.now, pick: selection.chosen }
+  link = "{window.origin}{router.url.cut('#').0}#{here.fragment()}"
+  if await Clipboard.write(link) {
+    toasts.show("Copied a link to this moment.", kind: :success)
+  } else {
+    toasts.show("The browser wouldn't copy it. The link is {link}", kind: :warning, duration: 0s)
+  }
+}
+
+pub view ShareButton() {
+  <button class="ghost" aria-label="Link to this moment" on.click={copy_link()}>
+    <Icon name={icons.link}/><span class="wide-only">"Link to this moment"</span>
+  </button>
+}

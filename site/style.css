@@ -39,31 +39,30 @@ html, body { background: var(--desk); }
 
 .masthead { display: flex; flex-wrap: wrap; align-items: center; gap: 8px; }
 .masthead hgroup { flex: 1 1 190px; }
-.masthead h1 { font-size: clamp(19px, 4.5vw, 28px); font-weight: 800; line-height: 1.15; }
+.masthead h1 { font-size: clamp(19px, 2.8vw, 28px); font-weight: 800; line-height: 1.15; }
 .masthead h1 span { color: var(--primary-text); }
 .masthead p { margin: 0; color: var(--muted-foreground); }
 
 main { display: grid; grid-template: "stage story" auto "stage details" 1fr / minmax(0, 1fr) 330px; gap: 12px; }
 
 /* The stage sets the height, and whatever is beside it scrolls. */
-.details { grid-area: details; display: flex; flex-direction: column; contain: size; }
+.details { grid-area: details; display: flex; flex-direction: column; gap: 12px; contain: size; }
+
+@media (min-width: 901px) and (max-height: 840px) {
+  .details.is-inspecting .log { display: none; }
+}
+
+@media (min-width: 901px) and (max-height: 750px) {
+  .page { gap: 6px; padding-top: 6px; }
+}
+
+@media (max-width: 1150px) {
+  .masthead button span { display: none; }
+}
 
 @media (max-width: 900px) {
   :root { --covered-height: min(560px, 70dvh); }
   main { grid-template: "story" "stage" "details" 340px / minmax(0, 1fr); }
-
-  /* With no room beside the stage, a server's card floats just above the controls. */
-  .details.is-inspecting {
-    position: fixed;
-    inset: auto 8px 128px;
-    z-index: 11;
-    max-width: 420px;
-    max-height: calc(100dvh - 136px);
-    margin-left: auto;
-    border-radius: 16px;
-    box-shadow: var(--lifted);
-    contain: none;
-  }
 }
 
 @media (max-width: 600px) {

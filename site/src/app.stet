@@ -33,7 +33,7 @@ view Page() {
           @shows_guide = true
         }
       >
-        <Icon name={icons.book_open}/><span class="wide-only">"Guide"</span>
+        <Icon name={icons.book_open}/><span>"Guide"</span>
       </button>
       <ShareButton/>
       <Totals/>
@@ -42,7 +42,8 @@ view Page() {
       <Narrator/>
       <Stage/>
       <div class="details" class.is-inspecting={selection.chosen is not none}>
-        if selection.chosen is some(pick) { <Inspector pick={pick}/> } else { <EventLog/> }
+        if selection.chosen is some(pick) { <Inspector pick={pick}/> }
+        <EventLog/>
       </div>
     </main>
     <Transport/>

@@ -1,6 +1,5 @@
 import test_tabs { css, open_blank_tab, open_tab }
-import ./calendar { april }
-import ./views/driving { owl, scrub }
+import ./views/driving { owl }
 
 with test_tabs
 
@@ -12,13 +11,13 @@ test "the page opens on the first minute, with one ribbon for each site" {
   expect tab.texts(css(".ribbon")) == [1, 6, 10, 17, 29].map(date => "expires Apr {date}")
 }
 
-test "on a phone, a tapped server, its card and the controls are all in sight together" {
+test "on a phone, a chosen server, its card and the controls are all in sight together" {
   tab = open_blank_tab()
   tab.add_touch_screen()
   tab.resize(each(320, 390), 740)
-  tab.visit("/")
-  scrub(tab, april(18, 0))
-  tab.tap("Show me")
+  is_linked = each(false, true)
+  tab.visit(if is_linked { "/#69120/shop-3" } else { "/#69120" })
+  if not is_linked { tab.tap("Show me") }
   (badge, card) = (tab.bounding_box(owl("shop-3")), tab.bounding_box(css(".inspector")))
   expect 0.0 <= badge.y and badge.y + badge.height <= card.y
   expect card.y + card.height <= tab.bounding_box(css(".transport")).y

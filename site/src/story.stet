@@ -44,7 +44,7 @@ pub const chapters: List<Chapter> = [
   Chapter {
     at: march(20, 22),
     title: "Ticket closed",
-    text: "The shop was renewed, every server got the file, and nothing in the log is red. "
+    text: "The shop was renewed, every server got the file, and not one step reported an error. "
       + "Now count the owls on the new ribbon.",
     subject: season.find("shop-3"),
   },

@@ -9,6 +9,7 @@ h2 small { color: var(--hue-text); font-size: 12px; }
 
 .standing { display: flex; align-items: center; justify-content: space-between; margin: 0; color: var(--tone); }
 .standing strong { font-size: 22px; font-weight: 800; line-height: 28px; }
+.standing strong::first-letter { text-transform: uppercase; }
 .standing span { padding: 1px 10px; border: 1px solid; border-radius: 12px; font-size: 12px; font-weight: 700; }
 .verdict { margin: 4px 0 8px; line-height: 1.4; }
 
@@ -19,7 +20,7 @@ ol { margin: 0 -8px; padding: 0; list-style: none; }
 .mark { display: grid; place-items: center; width: 20px; height: 20px; border-radius: 50%; color: var(--paper); font-size: 12px; }
 .is-done .mark { background: var(--good); }
 .is-pending { color: var(--muted-foreground); }
-.is-pending .mark { border: 2px dotted; }
+.is-pending .mark { border: 2px dotted var(--muted-foreground); }
 .is-missed, .is-failed { background: color-mix(in srgb, var(--alarm) 12%, transparent); color: var(--bad); }
 :is(.is-missed, .is-failed) .mark { background: var(--bad); }
 :is(.is-missed, .is-failed) small { color: var(--foreground); }
@@ -29,3 +30,16 @@ dl { display: grid; grid-template-columns: 1fr 1fr; gap: 6px; margin: 8px -8px -
 .held.is-old { outline: 1px dashed; outline-offset: -1px; background: none; color: var(--tone); }
 dt { color: inherit; font-size: 11px; font-weight: 400; }
 dd { margin: 0; font-size: 13px; font-weight: 700; }
+
+/* With no room beside the stage, the card floats just above the controls. */
+@media (max-width: 900px) {
+  .inspector {
+    position: fixed;
+    inset: auto 8px 128px;
+    z-index: 11;
+    max-width: 420px;
+    max-height: calc(100dvh - 136px);
+    margin-left: auto;
+    box-shadow: var(--lifted);
+  }
+}

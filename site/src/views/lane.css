@@ -1,6 +1,6 @@
 .lane {
   /* The ten ribbons share whatever height the masthead, the ruler and the controls leave. */
-  --level-height: clamp(47px, (100svh - 275px) / 10, 72px);
+  --level-height: clamp(46px, (100svh - 275px) / 10, 72px);
   --ribbon-height: 17px;
   --floor: 6px;
   --wash: color-mix(in srgb, var(--hue) 7%, var(--paper));

@@ -14,7 +14,7 @@ test "the outage's chapter begins at the minute that its server goes down" {
   expect tab.texts(css(".site-3 .time-left dd")) == ["60 days", "expired"]
   tab.click("Show me")
   expect tab.texts(css(".inspector h2")) == ["shop-3 shop.jam.example"]
-  expect tab.texts(css(".standing > *")) == ["expired", "Down"]
+  expect tab.texts(css(".standing > *")) == ["Expired", "Down"]
   tab.click("Previous chapter")
   expect today(tab) == "Sat Apr 10, 05:00"
 }

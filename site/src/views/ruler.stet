@@ -6,6 +6,8 @@ import ../player
 // The first and the fifteenth of each month that can come into view.
 const marks = List.filled_by(200, i => (i - 80) * day).filter(at => date_of(at).day is 1 | 15)
 
+const label_width = 44.0
+
 // The reach of today's flag, which stage.css draws over the ruler.
 const flag_half_width = 72.0
 const flag_bottom = 32.0
@@ -36,7 +38,7 @@ pub view Ruler(camera: Camera) {
     on.pointerup={@grip = none}
     on.pointercancel={@grip = none}
   >
-    for at in marks {
+    for at in marks if 0.0 <= camera.x(at) <= camera.width - label_width {
       <span style.left="{camera.x(at)}px">{date_text(at)}</span>
     }
   </div>

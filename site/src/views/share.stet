@@ -29,6 +29,6 @@ action copy_link() {
 
 pub view ShareButton() {
   <button class="ghost" aria-label="Link to this moment" on.click={copy_link()}>
-    <Icon name={icons.link}/><span class="wide-only">"Link to this moment"</span>
+    <Icon name={icons.link}/><span>"Link to this moment"</span>
   </button>
 }

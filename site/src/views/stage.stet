@@ -7,7 +7,8 @@ import ./lane { Lane }
 import ./ruler { Ruler }
 
 pub view Stage() {
-  var width = 1000.0
+  // The window stands in until the stage is measured, so that a phone starts with its own layout.
+  var width = F64(Window.size().0)
   live lens = Camera(@width, player.now)
 
   task follow_width {

@@ -1,5 +1,6 @@
 // How to read the picture, what to take away from it, and the keys.
 import icons { Icon }
+import extra/code_view { Code }
 import widgets/dialog { Dialog }
 import widgets/shortcuts
 import ../keyboard
@@ -8,7 +9,7 @@ import ./legend { Legend }
 const ask_the_disk = "openssl x509 -in cert.pem -noout -enddate"
 
 const ask_the_server = "echo | openssl s_client -connect shop-3:443 -servername shop.jam.example"
-  + " | openssl x509 -noout -enddate"
+  + " |\n  openssl x509 -noout -enddate"
 
 pub view Guide(on.close) {
   <Dialog class="guide" aria-label="Guide to the replay" on.close={on.close()}>
@@ -28,12 +29,12 @@ pub view Guide(on.close) {
         <b>"On paper "</b>
         "is the newest certificate's time left. It's all that its file can tell you:"
       </p>
-      <pre>{ask_the_disk}</pre>
+      <Code text={ask_the_disk} language="sh" title="Ask the disk" line_numbers={false}/>
       <p>
         <b>"Actually served "</b>
         "is the least that any server has left. Ask each one directly, since a load balancer may hand you a healthy one:"
       </p>
-      <pre>{ask_the_server}</pre>
+      <Code text={ask_the_server} language="sh" title="Ask the server" line_numbers={false}/>
     </div>
   </Dialog>
 }

@@ -29,12 +29,12 @@ pub view Guide(on.close) {
         <b>"On paper "</b>
         "is the newest certificate's time left. It's all that its file can tell you:"
       </p>
-      <Code text={ask_the_disk} language="sh" title="Ask the disk" line_numbers={false}/>
+      <Code text={ask_the_disk} title="Ask the disk" line_numbers={false} wrap={true}/>
       <p>
         <b>"Actually served "</b>
         "is the least that any server has left. Ask each one directly, since a load balancer may hand you a healthy one:"
       </p>
-      <Code text={ask_the_server} language="sh" title="Ask the server" line_numbers={false}/>
+      <Code text={ask_the_server} title="Ask the server" line_numbers={false} wrap={true}/>
     </div>
   </Dialog>
 }

@@ -17,7 +17,7 @@ pub view Badge(snapshot: Snapshot, pick: Pick, camera: Camera) {
 
   <button
     id={selection.badge_id(pick)}
-    class="plain owl is-{standing.name}"
+    class="plain owl"
     class.is-airborne={pose.is_airborne}
     data-server={server.name}
     aria-label="{server.name}: {time_left}, {standing.label}"

@@ -20,9 +20,9 @@ test "a badge counts down the certificate that it serves, even with a new file o
   scrub(tab, april(17, 12))
   expect tab.count(css(".site-3 .file")) == 1
   expect tab.texts(css(".site-3 .owl .left")) == ["60 days", "60 days", "10 h", "60 days"]
-  expect tab.texts(css(".owl.is-expiring .name")) == ["shop-3"]
+  expect tab.texts(css(".owl .feathers-expiring .name")) == ["shop-3"]
   scrub(tab, april(17, 22))
-  expect tab.texts(css(".owl.is-down text")) == ["shop-3", "expired"]
+  expect tab.texts(css(".owl .feathers-down text")) == ["shop-3", "expired"]
 }
 
 test "a badge stands on the old ribbon until its own reload" {

@@ -33,9 +33,12 @@ test "mx-2 is held up by its copy, and its useless reloads don't count" {
 test "servers of one site can each be stuck at a different step" {
   tab = inspecting("cdn-1", april(2, 0))
   expect marks(tab) == ["Done", "Done", "Done"]
+  expect tab.has_text(css(".verdict"), "serving the new certificate")
   tab.click(owl("cdn-2"))
   expect marks(tab) == ["Done", "Done", "Failed"]
+  expect tab.has_text(css(".verdict"), "its reload failed")
   tab.click(owl("cdn-4"))
+  expect tab.has_text(css(".verdict"), "It needs a copy, and then a reload.")
   expect marks(tab) == ["Done", "Missed", "Not yet"]
 }
 

@@ -36,3 +36,14 @@ test "the shop's renewal counts as finished only once its last server has moved"
 test "servers that are waiting their turn aren't counted as stragglers" {
   expect open_at(march(3, 7)).texts(css(".totals dd")) == ["1", "0", "0", "0"]
 }
+
+test "a cross is drawn at the time of its failure" {
+  tab = open_at(march(21, 3))
+  line = tab.bounding_box(css(".today"))
+  is_on_line = tab.bounding_boxes(css(".cross")).map(box => box.x < line.x < box.x + box.width)
+  expect is_on_line == [false, false, true]
+}
+
+test "only a figure that falls short of its paperwork is marked" {
+  expect open_at(march(22, 0)).texts(css(".is-short dd")) == ["19 days", "26 days"]
+}

@@ -21,3 +21,12 @@ test "today's line meets a ribbon's end at the moment that it expires" {
   ribbon = tab.bounding_boxes(css(".site-3 .cloth"))[0]
   expect (ribbon.x + ribbon.width - (line.x + line.width / 2.0)).abs() < 0.5
 }
+
+test "an outage is drawn from its ribbon's end to today's line" {
+  tab = open_at(april(19, 8))
+  (line, gap) = (tab.bounding_box(css(".today")), tab.bounding_box(css(".gap")))
+  ribbon = tab.bounding_boxes(css(".site-3 .cloth"))[0]
+  expect (gap.x - (ribbon.x + ribbon.width)).abs() < 0.5
+  expect (gap.x + gap.width - (line.x + line.width / 2.0)).abs() < 0.5
+  expect tab.texts(css(".is-outage")) == ["down for 34 h"]
+}

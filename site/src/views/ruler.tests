@@ -39,3 +39,9 @@ test "a finger picks up the flag without a jump, and a panning stage doesn't run
   tab.point_at(css(".ruler"), 20.0, 40.0)
   expect today(tab) == "Sat Mar 20, 12:00"
 }
+
+test "a date's mark is where today's line stands at the start of that day" {
+  tab = open_at(march(15, 0))
+  mark = tab.bounding_box(css(".ruler span", text: "Mar 15"))
+  expect (mark.x - tab.bounding_box(css(".ruler")).x - line_x(tab)).abs() < 0.5
+}

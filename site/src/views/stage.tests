@@ -13,7 +13,9 @@ fn picture(tab: BrowserTab) -> List<Text> {
   }
 
   for name in season.scripts.flat_map(script => script.servers) {
-    parts.push(tab.attribute(owl(name), "class") else panic("{name} has no class"))
+    parts.push(
+      tab.attribute(css("[data-server={name}] svg"), "class") else panic("{name} has no class")
+    )
   }
 
   parts

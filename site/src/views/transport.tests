@@ -33,8 +33,8 @@ test "the season plays at the chosen speed, and holds still when it's paused" {
   expect hours_in_a_second(tab) == 0
 }
 
-test "a server's last day plays in slow motion" {
-  tab = open_at(april(16, 22))
+test "a server's last day and its rescue play in slow motion" {
+  tab = open_at(each(april(16, 22), april(19, 5)))
   play(tab)
   expect tab.is_visible("Slow motion") and hours_in_a_second(tab) == 6
   scrub(tab, april(19, 15))

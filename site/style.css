@@ -23,7 +23,7 @@ html, body { background: var(--desk); }
 
 /* Nothing that shows the season may have a CSS transition or animation. Those run on the viewer's
    clock, so a moment would look different depending on how it was reached. */
-.page * { transition: none; }
+.page *, .page ::before, .page ::after { transition: none; }
 
 .site-0 { --hue: #35d0ab; --hue-text: light-dark(#08705a, #6ee7c9); }
 .site-1 { --hue: #b495ff; --hue-text: light-dark(#6238c4, #c9b3ff); }

@@ -1,0 +1,85 @@
+#!/usr/bin/env node
+// A moment has to look the same however it's reached. Page tests can't see colors, and they finish
+// every CSS animation before they look, so this compares the built page's pixels on the real clock.
+import assert from "node:assert/strict"
+import { mkdir, writeFile } from "node:fs/promises"
+import { withSite } from "./support/chromium.mjs"
+
+// Each is tall enough to show the whole page.
+const screens = [{ width: 1440, height: 1000, scheme: "light" }, { width: 390, height: 1900, scheme: "dark" }]
+
+// These are the starts of chapters, where playing can stop on the minute. Colors change in the hours
+// before each: an owl turns yellow, then a lane turns red, and then it recovers and a ribbon fades.
+const hours = { "Sat Mar 20, 22:00": 478, "Sat Apr 17, 22:00": 1150, "Mon Apr 19, 15:00": 1191 }
+const hoursPlayed = 7
+const lastHour = 1344
+
+// The functions from here to `look` run in the page.
+async function pauseAtChapters() {
+  while (!document.querySelector(".inspector")) await new Promise(requestAnimationFrame)
+  document.querySelector("[role=switch]").click()
+}
+
+async function scrub(hour) {
+  const slider = document.querySelector(".scrubber input")
+  slider.value = hour
+
+  // Until "change", the page takes the thumb to be held, and doesn't move it.
+  for (const name of ["input", "change"]) slider.dispatchEvent(new Event(name, { bubbles: true }))
+  await new Promise(requestAnimationFrame)
+}
+
+async function play() {
+  const button = document.querySelector(".play")
+  button.click()
+  do await new Promise(requestAnimationFrame); while (button.textContent === "Pause")
+}
+
+// Whatever is moving by the viewer's clock, or is set to when its style next changes.
+async function timedParts() {
+  for (let frame = 0; frame < 3; frame++) await new Promise(requestAnimationFrame)
+  const isTimed = element => [null, "::before", "::after"].some(part => {
+    const style = getComputedStyle(element, part)
+    return style.animationName !== "none" || /[1-9]/.test(style.transitionDuration + style.transitionDelay)
+  })
+  const timed = [
+    ...document.getAnimations().map(animation => animation.effect.target),
+    ...[...document.querySelectorAll("*")].filter(element => element instanceof SVGAnimationElement || isTimed(element)),
+  ]
+  return [...new Set(timed.map(element => [element.localName, ...element.classList].join(".")))]
+}
+
+async function look(tab) {
+  assert.deepEqual(await tab.run(timedParts), [])
+  return { time: await tab.run(() => document.querySelector(".today").textContent), pixels: await tab.screenshot() }
+}
+
+async function expectSame(seen, linked, how) {
+  assert.equal(seen.time, linked.time)
+  if (seen.pixels.equals(linked.pixels)) return
+  await mkdir("tmp/screenshots", { recursive: true })
+  await writeFile("tmp/screenshots/linked.png", linked.pixels)
+  await writeFile("tmp/screenshots/reached.png", seen.pixels)
+  assert.fail(`${linked.time} looks different when it's ${how}. Both pictures are in tmp/screenshots.`)
+}
+
+await withSite(process.env.SITE, async open => {
+  for (const screen of screens) {
+    for (const [time, hour] of Object.entries(hours)) {
+      const tab = await open(`${hour * 60}/shop-3`, screen)
+      await tab.run(pauseAtChapters)
+      const linked = await look(tab)
+      assert.equal(linked.time, time)
+      assert.equal(await tab.run(() => document.documentElement.scrollHeight), screen.height)
+
+      for (const [how, from] of [["jumped to", 0], ["rewound to", lastHour], ["played to", hour - hoursPlayed]]) {
+        await tab.run(scrub, from)
+        assert(!(await look(tab)).pixels.equals(linked.pixels), "another moment looks the same")
+        await tab.run(how === "played to" ? play : scrub, hour)
+        await expectSame(await look(tab), linked, how)
+      }
+
+      await tab.close()
+    }
+  }
+})

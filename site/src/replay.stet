@@ -1,36 +1,46 @@
 // Works out any moment of a site's season. Each one is replayed from the very start, and nothing is
 // ever undone, so it can't matter how the moment was reached.
 import ./calendar { Minute }
+import ./history
 import ./sites { Site, Step }
 
 // `note` tells the story behind the step, if it has one.
 pub data Event { at: Minute, step: Step, note: Text = "" }
 
-// All that happens to one site, in the order of time.
+// All that happens to one site, in the order of time. Events of one minute happen as they're
+// listed.
 pub data Script { host: Text, first_expiry: Minute, servers: List<Text>, events: List<Event> }
+  where every i in 1..events.size { events[i - 1].at <= events[i].at }
 
 // A reload that took a server from one certificate to another.
 pub data Move { at: Minute, seat: Size, from: Size, to: Size }
 
-// A site at one moment, and its past. Nothing of the future is in it.
-pub data Snapshot { host: Text, now: Minute, site: Site, events: List<Event>, moves: List<Move> }
+// A site at one moment, and its past.
+pub type Snapshot {
+  pub readonly host: Text,
+  pub readonly now: Minute,
+  pub readonly site: Site,
+  pub readonly events: List<Event>,
+  pub readonly moves: List<Move>,
+}
+  // Nothing of the future is in it, and its past is in order.
+  claim every event in @events { event.at <= @now }
+  claim history.is_in_order(@events)
+  // Its certificates, and what each server holds and serves, are just what its events add up to.
+  claim history.explains(@events, @site)
 
 pub fn Script.at(self, now: Minute) -> Snapshot {
   claim result.now == now and result.events == @events.filter(event => event.at <= now)
-
-  // No server has left its first certificate unless, by now, it's had both a copy and a reload.
-  claim every seat, server in result.site.servers {
-    server.serving == 0
-      or (has_step(result.events, :copied(seat)) and has_step(result.events, :reloaded(seat)))
-  }
+  claim result.site.certificates[0].expires == @first_expiry
+  claim result.site.servers.size == @servers.size
+  claim every seat, server in result.site.servers { server.name == @servers[seat] }
 
   events = @events.filter(event => event.at <= now)
   var site = Site(@first_expiry, @servers), moves = List<Move>()
   for done, event in events {
-    invariant every seat, server in site.servers {
-      (server.on_disk == 0 or has_step(events[..done], :copied(seat)))
-        and (server.serving == 0 or has_step(events[..done], :reloaded(seat)))
-    }
+    invariant history.explains(events[..done], site)
+    invariant site.certificates[0].expires == @first_expiry and site.servers.size == @servers.size
+    invariant every seat, server in site.servers { server.name == @servers[seat] }
 
     if move_made_by(event, site) is some(move) { moves.push(move) }
     site.apply(event.step, event.at)
@@ -39,8 +49,19 @@ pub fn Script.at(self, now: Minute) -> Snapshot {
   Snapshot { host: @host, now, site, events, moves }
 }
 
-spec fn has_step(events: [Event], step: Step) -> Bool {
-  any event in events { event.step == step }
+// There are two harms: a server that moves on the strength of a reload from before its copy, and
+// one that's shown as stuck although every step was done in order.
+pub proof fn moves_by_issue_copy_and_reload(snapshot: Snapshot, seat: Size) {
+  require seat < snapshot.site.servers.size
+
+  spec events = snapshot.events
+
+  claim (snapshot.site.servers[seat].serving > 0) == any reloaded in 0..events.size {
+    events[reloaded].step == :reloaded(seat) and any copied in 0..reloaded {
+      events[copied].step == :copied(seat)
+        and any issued in 0..copied { events[issued].step == :issued }
+    }
+  }
 }
 
 fn move_made_by(event: Event, site: Site) -> Move? {

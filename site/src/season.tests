@@ -24,3 +24,10 @@ test "the shop goes down 30 days after it was renewed, with 60 left on paper" {
   expect shop.renewed_at() == shop.now - 30 * day
   expect shop.site.minutes_left_on_paper(shop.now) == 60 * day
 }
+
+test "mx-2's earlier reloads don't move it when its file arrives, and its next one does" {
+  held = [april(9, 19), april(9, 20), april(9, 23) - 1, april(9, 23)].map(
+    now => near_miss().at(now).site.servers[1]
+  )
+  expect held.map(server => (server.on_disk, server.serving)) == [(0, 0), (1, 0), (1, 0), (1, 1)]
+}

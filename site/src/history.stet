@@ -1,7 +1,7 @@
 // What a site's events mean, for the claims to judge the code by. The replay goes forward and keeps
 // state, whereas these look back and keep none. Don't make either call the other.
-import ./calendar { day }
-import ./replay { Event }
+import ./calendar { Minute, day }
+import ./replay { Event, Move }
 import ./sites { Site }
 
 pub spec fn is_in_order(events: [Event]) -> Bool {
@@ -37,4 +37,41 @@ pub spec fn explains(events: [Event], site: Site) -> Bool {
     and every seat, server in site.servers {
       server.on_disk == on_disk(events, seat) and server.serving == serving(events, seat)
     }
+}
+
+// Whether there's one move for each reload that changed what its server serves, and no other.
+pub spec fn explains_moves(events: [Event], moves: [Move]) -> Bool {
+  event = events.last() else return moves.is_empty()
+  before = events[..events.size - 1]
+  :reloaded(seat) = event.step else return explains_moves(before, moves)
+  (from, to) = (serving(before, seat), serving(events, seat))
+  if from == to { return explains_moves(before, moves) }
+  move = moves.last() else return false
+  move.at == event.at
+    and move.seat == seat
+    and move.from == from
+    and move.to == to
+    and explains_moves(before, moves[..moves.size - 1])
+}
+
+spec fn is_caught_up(events: [Event], seats: Size) -> Bool {
+  every seat in 0..seats { serving(events, seat) == newest(events) }
+}
+
+// Whether `at` is the time of an event before which a server was behind, and since which none has
+// been.
+pub spec fn caught_up_at(events: [Event], seats: Size, at: Minute) -> Bool {
+  any i, event in events {
+    event.at == at
+      and not is_caught_up(events[..i], seats)
+      and every later in i + 1..=events.size { is_caught_up(events[..later], seats) }
+  }
+}
+
+pub proof fn last_move_catches_up(events: [Event], moves: [Move], seats: Size) {
+  require explains_moves(events, moves), every move in moves { move.seat < seats }
+
+  claim if seats > 0 and newest(events) > 0 and is_caught_up(events, seats) {
+    moves.last() is some(move) and caught_up_at(events, seats, move.at)
+  }
 }

@@ -16,6 +16,9 @@ pub fn renewal(snapshot: Snapshot) -> Renewal {
 }
 
 pub fn renewal_text(snapshot: Snapshot) -> Text {
+  claim result.starts_with("Finished") == snapshot.site.is_finished()
+  claim if snapshot.finished_at() is some(at) { result == "Finished {date_text(at)}" }
+
   match renewal(snapshot) {
     :not_started => "Not renewed yet"
     :validating => "Validating…"

@@ -28,6 +28,8 @@ pub type Snapshot {
   claim history.is_in_order(@events)
   // Its certificates, and what each server holds and serves, are just what its events add up to.
   claim history.explains(@events, @site)
+  claim history.explains_moves(@events, @moves)
+  claim every move in @moves { move.seat < @site.servers.size }
 
 pub fn Script.at(self, now: Minute) -> Snapshot {
   claim result.now == now and result.events == @events.filter(event => event.at <= now)
@@ -39,6 +41,7 @@ pub fn Script.at(self, now: Minute) -> Snapshot {
   var site = Site(@first_expiry, @servers), moves = List<Move>()
   for done, event in events {
     invariant history.explains(events[..done], site)
+    invariant history.explains_moves(events[..done], moves)
     invariant site.certificates[0].expires == @first_expiry and site.servers.size == @servers.size
     invariant every seat, server in site.servers { server.name == @servers[seat] }
 
@@ -73,11 +76,18 @@ fn move_made_by(event: Event, site: Site) -> Move? {
 
 // When the newest certificate was issued, if that was a renewal.
 pub fn Snapshot.renewed_at(self) -> Minute? {
+  claim result == @events.last_where(event => event.step == :issued)?.at
+
   if @site.is_renewed() { @site.certificates[@site.newest()].issued } else { none }
 }
 
 // When the last server moved to the newest certificate, if they all have.
 pub fn Snapshot.finished_at(self) -> Minute? {
+  spec seats = @site.servers.size
+  claim (result is not none) == (@site.is_finished() and seats > 0)
+  claim if result is some(at) { history.caught_up_at(@events, seats, at) }
+
+  proof history.last_move_catches_up(@events, @moves, @site.servers.size)
   if @site.is_finished() { @moves.last()?.at } else { none }
 }
 

@@ -26,6 +26,13 @@ test "a reload that changes nothing isn't a move, and doesn't change when the re
   expect snapshot.finished_at() == 20 * day
 }
 
+test "a second renewal is unfinished until its own last server has moved" {
+  rollout: List<Step> = [:issued, :copied(0), :copied(1), :reloaded(1), :reloaded(0)]
+  script = pair_with(List.filled_by(10, i => (Int(i), rollout[i % 5])))
+  expect [3, 4, 5, 8, 9].map(days => script.at(days * day).finished_at())
+    == [none, 4 * day, none, none, 9 * day]
+}
+
 test "a certificate's fate is settled by the last server to leave it" {
   expect pair_finishing_on(20).at(19 * day).fate(0) == :in_date
   expect pair_finishing_on(20).at(50 * day).fate(0) == :retired(10 * day)

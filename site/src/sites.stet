@@ -92,7 +92,11 @@ pub fn Site.minutes_left_as_served(self, now: Minute) -> Int? {
 }
 
 // How many servers are serving the newest certificate.
-pub fn Site.moved(self) -> Size { @servers.count(server => server.serving == @newest()) }
+pub fn Site.moved(self) -> Size {
+  claim result == @servers.count(server => server.serving == @certificates.size - 1)
+
+  @servers.count(server => server.serving == @newest())
+}
 
 pub fn Site.is_renewed(self) -> Bool { @certificates.size > 1 }
 

@@ -1,5 +1,6 @@
 // Why a server is behind, and how much that matters.
 import ./calendar { day }
+import ./history
 import ./replay { Event, Snapshot }
 import ./sites { Step }
 
@@ -27,6 +28,13 @@ pub fn holdup(snapshot: Snapshot, seat: Size) -> Holdup? {
   claim (result == some(Holdup.not_copied) or result == some(Holdup.copy_failed))
     == (held.on_disk != newest)
 
+  // A failure is blamed just if it's this server's, and came when that step could have helped.
+  claim (result == some(Holdup.copy_failed))
+    == (held.on_disk != newest and history.has_since(snapshot.events, :copy_failed(seat), :issued))
+  claim (result == some(Holdup.reload_failed))
+    == (held.serving < held.on_disk == newest
+      and history.has_since(snapshot.events, :reload_failed(seat), :copied(seat)))
+
   (site, events) = (snapshot.site, snapshot.events)
   server = site.servers[seat]
   if server.serving == site.newest() { return none }
@@ -51,17 +59,35 @@ fn follows_last(events: [Event], step: Step, earlier: Step) -> Bool {
 }
 
 // A straggler has failed a step, or is still behind when the rollout should have been over.
+pub spec fn straggles(snapshot: Snapshot, seat: Size) -> Bool {
+  require seat < snapshot.site.servers.size
+
+  (held, newest) = (snapshot.site.servers[seat], snapshot.site.certificates.size - 1)
+  has_failed = if held.on_disk == newest {
+    history.has_since(snapshot.events, :reload_failed(seat), :copied(seat))
+  } else {
+    history.has_since(snapshot.events, :copy_failed(seat), :issued)
+  }
+
+  held.serving != newest
+    and (has_failed or snapshot.now >= snapshot.site.certificates[newest].issued + 2 * day)
+}
+
 pub fn is_straggler(snapshot: Snapshot, seat: Size) -> Bool {
+  claim result == straggles(snapshot, seat)
+
   reason = holdup(snapshot, seat) else return false
   renewed_at = snapshot.renewed_at() else return false
   reason is :copy_failed | :reload_failed or snapshot.now - renewed_at >= rollout_time
 }
 
 pub fn standing(snapshot: Snapshot, seat: Size) -> Standing {
-  claim (result == :down) == (snapshot.site.served_by(seat).expires <= snapshot.now)
-  claim if result == :current {
-    snapshot.site.servers[seat].serving == snapshot.site.newest()
-  }
+  spec serving = snapshot.site.servers[seat].serving
+  spec left = snapshot.site.certificates[serving].expires - snapshot.now
+  claim (result == :down) == (left <= 0)
+  claim (result == :expiring) == (0 < left < 7 * day)
+  claim (result == :straggling) == (left >= 7 * day and straggles(snapshot, seat))
+  claim (result == :current) == (left >= 7 * day and serving == snapshot.site.certificates.size - 1)
 
   if snapshot.is_down(seat) { return :down }
   if snapshot.minutes_left(seat) < alarm_time { return :expiring }

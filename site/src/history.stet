@@ -2,11 +2,18 @@
 // state, whereas these look back and keep none. Don't make either call the other.
 import ./calendar { Minute, day }
 import ./replay { Event, Move }
-import ./sites { Site }
+import ./sites { Site, Step }
 
 pub spec fn is_in_order(events: [Event]) -> Bool {
   every later in 0..events.size {
     every earlier in 0..later { events[earlier].at <= events[later].at }
+  }
+}
+
+// Whether `step` has happened with no `reset` after it.
+pub spec fn has_since(events: [Event], step: Step, reset: Step) -> Bool {
+  any i, event in events {
+    event.step == step and every later in i + 1..events.size { events[later].step != reset }
   }
 }
 

@@ -1,6 +1,7 @@
 // How far each renewal has got, and the totals for the whole season.
 import ./calendar { date_text }
 import ./diagnosis
+import ./history
 import ./replay { Snapshot }
 
 pub type Renewal = not_started | validating | blocked | unfinished | finished
@@ -36,12 +37,45 @@ pub fn renewal_text(snapshot: Snapshot) -> Text {
 pub data Totals { issued: Int, finished: Int, stragglers: Int, down: Int }
 
 pub fn totals(snapshots: [Snapshot]) -> Totals {
+  claim result.issued == snapshots.count(snapshot => history.newest(snapshot.events) > 0)
+  claim result.finished == snapshots.count(has_finished)
+  claim result.stragglers == snapshots.sum(straggler_count)
+  claim result.down == snapshots.sum(down_count)
+
+  // The harm to rule out is more good news than there's been.
+  claim result.finished <= result.issued
+  claim if result.stragglers > 0 { result.finished < result.issued }
+
   Totals {
     issued: snapshots.count(snapshot => snapshot.site.is_renewed()),
     finished: snapshots.count(snapshot => snapshot.site.is_finished()),
-    stragglers: snapshots.sum(
-      snapshot => snapshot.seats().count(seat => diagnosis.is_straggler(snapshot, seat))
-    ),
-    down: snapshots.sum(snapshot => snapshot.seats().count(seat => snapshot.is_down(seat))),
+    stragglers: snapshots.sum(count_stragglers),
+    down: snapshots.sum(count_down),
   }
+}
+
+fn count_stragglers(snapshot: Snapshot) -> Int {
+  claim result == straggler_count(snapshot)
+
+  snapshot.seats().count(seat => diagnosis.is_straggler(snapshot, seat))
+}
+
+fn count_down(snapshot: Snapshot) -> Int {
+  claim result == down_count(snapshot)
+
+  snapshot.seats().count(seat => snapshot.is_down(seat))
+}
+
+spec fn has_finished(snapshot: Snapshot) -> Bool {
+  newest = history.newest(snapshot.events)
+  newest > 0 and every server in snapshot.site.servers { server.serving == newest }
+}
+
+spec fn straggler_count(snapshot: Snapshot) -> Int {
+  range_list(0, snapshot.site.servers.size).count(seat => diagnosis.straggles(snapshot, seat))
+}
+
+spec fn down_count(snapshot: Snapshot) -> Int {
+  site = snapshot.site
+  site.servers.count(server => site.certificates[server.serving].expires <= snapshot.now)
 }

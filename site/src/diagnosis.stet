@@ -1,8 +1,7 @@
 // Why a server is behind, and how much that matters.
 import ./calendar { day }
 import ./history
-import ./replay { Event, Snapshot }
-import ./sites { Step }
+import ./replay { Snapshot }
 
 // A healthy rollout is over in this time. Until then, a server may just be waiting for its turn.
 pub const rollout_time = 2 * day
@@ -30,32 +29,20 @@ pub fn holdup(snapshot: Snapshot, seat: Size) -> Holdup? {
 
   // A failure is blamed just if it's this server's, and came when that step could have helped.
   claim (result == some(Holdup.copy_failed))
-    == (held.on_disk != newest and history.has_since(snapshot.events, :copy_failed(seat), :issued))
+    == (held.on_disk != newest and history.has_failed_copy(snapshot.events, seat))
   claim (result == some(Holdup.reload_failed))
-    == (held.serving < held.on_disk == newest
-      and history.has_since(snapshot.events, :reload_failed(seat), :copied(seat)))
+    == (held.serving < held.on_disk == newest and history.has_failed_reload(snapshot.events, seat))
 
-  (site, events) = (snapshot.site, snapshot.events)
+  site = snapshot.site
   server = site.servers[seat]
   if server.serving == site.newest() { return none }
   if server.on_disk != site.newest() {
-    return if follows_last(events, :copy_failed(seat), :issued) {
-      :copy_failed
-    } else {
-      :not_copied
-    }
+    has_failed = snapshot.since_renewal().any(event => event.step == :copy_failed(seat))
+    return if has_failed { :copy_failed } else { :not_copied }
   }
 
-  if follows_last(events, :reload_failed(seat), :copied(seat)) {
-    :reload_failed
-  } else {
-    :not_reloaded
-  }
-}
-
-// Whether `step` has happened since `earlier` last did.
-fn follows_last(events: [Event], step: Step, earlier: Step) -> Bool {
-  events.last_where(event => event.step == step or event.step == earlier)?.step == step
+  has_failed = snapshot.since_delivery(seat).any(event => event.step == :reload_failed(seat))
+  if has_failed { :reload_failed } else { :not_reloaded }
 }
 
 // A straggler has failed a step, or is still behind when the rollout should have been over.
@@ -64,9 +51,9 @@ pub spec fn straggles(snapshot: Snapshot, seat: Size) -> Bool {
 
   (held, newest) = (snapshot.site.servers[seat], snapshot.site.certificates.size - 1)
   has_failed = if held.on_disk == newest {
-    history.has_since(snapshot.events, :reload_failed(seat), :copied(seat))
+    history.has_failed_reload(snapshot.events, seat)
   } else {
-    history.has_since(snapshot.events, :copy_failed(seat), :issued)
+    history.has_failed_copy(snapshot.events, seat)
   }
 
   held.serving != newest

@@ -1,4 +1,5 @@
 import ./helpers { pair_with }
+import ./sites { Step }
 
 fn holdup_after(steps: [Step]) -> Holdup? {
   holdup(pair_with(steps.map(step => (0, step))).at(0), 0)
@@ -30,4 +31,10 @@ test "a forgotten server waits, straggles, nears its expiry and goes down" {
 test "a server whose step fails is a straggler at once" {
   snapshot = pair_with([(1, :issued), (1, :copy_failed(0))]).at(day)
   expect is_straggler(snapshot, 0) and not is_straggler(snapshot, 1)
+}
+
+test "copying the same file again doesn't excuse a failed reload, but a newer file does" {
+  expect holdup_after([:issued, :copied(0), :reload_failed(0), :copied(0)]) == :reload_failed
+  expect holdup_after([:issued, :copied(0), :reload_failed(0), :issued, :copied(0)])
+    == :not_reloaded
 }

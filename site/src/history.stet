@@ -2,18 +2,11 @@
 // state, whereas these look back and keep none. Don't make either call the other.
 import ./calendar { Minute, day }
 import ./replay { Event, Move }
-import ./sites { Site, Step }
+import ./sites { Site }
 
 pub spec fn is_in_order(events: [Event]) -> Bool {
   every later in 0..events.size {
     every earlier in 0..later { events[earlier].at <= events[later].at }
-  }
-}
-
-// Whether `step` has happened with no `reset` after it.
-pub spec fn has_since(events: [Event], step: Step, reset: Step) -> Bool {
-  any i, event in events {
-    event.step == step and every later in i + 1..events.size { events[later].step != reset }
   }
 }
 
@@ -30,6 +23,20 @@ pub spec fn on_disk(events: [Event], seat: Size) -> Int {
 pub spec fn serving(events: [Event], seat: Size) -> Int {
   reloaded = events.find_last_where(event => event.step == :reloaded(seat)) else return 0
   on_disk(events[..reloaded], seat)
+}
+
+// Whether a copy of the newest certificate to this server has failed.
+pub spec fn has_failed_copy(events: [Event], seat: Size) -> Bool {
+  any i, event in events {
+    event.step == :copy_failed(seat) and newest(events[..i]) == newest(events)
+  }
+}
+
+// Whether this server has failed to reload while it had the newest certificate on its disk.
+pub spec fn has_failed_reload(events: [Event], seat: Size) -> Bool {
+  any i, event in events {
+    event.step == :reload_failed(seat) and on_disk(events[..i], seat) == newest(events)
+  }
 }
 
 // Whether these events leave a site exactly like this one.

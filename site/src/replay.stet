@@ -81,6 +81,19 @@ pub fn Snapshot.renewed_at(self) -> Minute? {
   if @site.is_renewed() { @site.certificates[@site.newest()].issued } else { none }
 }
 
+// The events from the latest renewal on. There are none if there's been no renewal.
+pub fn Snapshot.since_renewal(self) -> [Event] {
+  issued = @events.find_last_where(event => event.step == :issued) else return []
+  @events[issued..]
+}
+
+// The events from the copy that first brought that renewal's file to a server, if one has.
+pub fn Snapshot.since_delivery(self, seat: Size) -> [Event] {
+  events = @since_renewal()
+  copied = events.find_where(event => event.step == :copied(seat)) else return []
+  events[copied..]
+}
+
 // When the last server moved to the newest certificate, if they all have.
 pub fn Snapshot.finished_at(self) -> Minute? {
   spec seats = @site.servers.size

@@ -1,8 +1,12 @@
 // One server's way through a renewal, put into words.
-import ./calendar { moment_text }
+import ./calendar { day, moment_text }
 import ./diagnosis { Holdup }
+import ./history
 import ./replay { Event, Snapshot }
 import ./sites { Step }
+
+// However late a file comes, its reload isn't called missed until it's been there this long.
+const reload_time = day
 
 pub table Mark | label: Str {
   done         | "Done"
@@ -14,51 +18,133 @@ pub table Mark | label: Str {
 pub data Check { key title: Text, mark: Mark, detail: Text = "" }
 
 pub fn checks(snapshot: Snapshot, seat: Size) -> List<Check> {
+  require seat < snapshot.site.servers.size
+
+  spec held = snapshot.site.servers[seat]
+  spec newest = history.newest(snapshot.events)
+  claim result.size == 3
+  claim result[0].title == "Validate and issue" and result[0] == issue_check(snapshot)
+  claim result[1].title == "Copy the new file" and result[1] == copy_check(snapshot, seat)
+  claim result[2].title == "Reload with it" and result[2] == reload_check(snapshot, seat)
+
+  // The harms are a clean card for a server that's behind, and blame for a step that couldn't help.
+  claim (every check in result { check.mark == :done }) == (0 < newest == held.serving)
+  claim every i in 1..3 { result[i].mark == :pending or result[i - 1].mark == :done }
+
   [issue_check(snapshot), copy_check(snapshot, seat), reload_check(snapshot, seat)]
 }
 
 fn issue_check(snapshot: Snapshot) -> Check {
+  spec events = snapshot.events
+  claim if events.last_where(event => event.step == :issued) is some(issue) {
+    result.mark == :done and reports(result, issue)
+  } else if events.last_where(event => event.step == :validation_failed) is some(failure) {
+    result.mark == :failed and reports(result, failure)
+  } else {
+    result.mark == :pending and result.detail == ""
+  }
+
   title = "Validate and issue"
   if latest(snapshot, :issued) is some(event) { return reported(title, :done, event) }
   if latest(snapshot, :validation_failed) is some(event) { return reported(title, :failed, event) }
+
   Check { title, mark: :pending }
 }
 
 fn copy_check(snapshot: Snapshot, seat: Size) -> Check {
+  spec events = snapshot.events
+  spec newest = history.newest(events)
+  spec lacks_file = history.on_disk(events, seat) != newest
+  spec has_failed = history.has_failed_copy(events, seat)
+  claim (result.mark == :done) == (newest > 0 and not lacks_file)
+  claim (result.mark == :failed) == (lacks_file and has_failed)
+  claim (result.mark == :missed) == (lacks_file and not has_failed and is_overdue(snapshot))
+
+  claim match result.mark {
+    :done => any i, event in events {
+      reports(result, event)
+        and history.on_disk(events[..i], seat) < newest == history.on_disk(events[..i + 1], seat)
+    }
+    :failed => events.last_where(event => event.step == :copy_failed(seat)) is some(failure)
+      and reports(result, failure)
+    :missed => result.detail == "No copy was ever attempted."
+    :pending => result.detail == ""
+  }
+
   title = "Copy the new file"
-  holdup = diagnosis.holdup(snapshot, seat)
-  if holdup == :not_copied {
-    if not diagnosis.is_straggler(snapshot, seat) { return Check { title, mark: :pending } }
-    return Check { title, mark: :missed, detail: "No copy was ever attempted." }
+  if snapshot.since_delivery(seat).first() is some(copied) { return reported(title, :done, copied) }
+  if diagnosis.failed_copy(snapshot, seat) is some(failure) {
+    return reported(title, :failed, failure)
   }
 
-  if holdup == :copy_failed and latest(snapshot, :copy_failed(seat)) is some(event) {
-    return reported(title, :failed, event)
-  }
-
-  copied = latest(snapshot, :copied(seat)) else return Check { title, mark: :pending }
-  reported(title, :done, copied)
+  if not diagnosis.is_straggler(snapshot, seat) { return Check { title, mark: :pending } }
+  Check { title, mark: :missed, detail: "No copy was ever attempted." }
 }
 
 fn reload_check(snapshot: Snapshot, seat: Size) -> Check {
-  title = "Reload with it"
-  reloaded = latest(snapshot, :reloaded(seat))
-  match diagnosis.holdup(snapshot, seat) {
-    none if snapshot.site.is_renewed() and reloaded is some(event) => reported(title, :done, event)
-    some(:reload_failed) if latest(snapshot, :reload_failed(seat)) is some(event) =>
-      reported(title, :failed, event)
-    some(:not_reloaded) if diagnosis.is_straggler(snapshot, seat) => Check {
-      title,
-      mark: :missed,
-      detail: "Nothing has told it to reload.",
-    }
-    some(:not_copied | :copy_failed) if reloaded is some(event) => Check {
-      title,
-      mark: :pending,
-      detail: "{moment_text(event.at)}. It reloaded the old file.",
-    }
-    else => Check { title, mark: :pending }
+  spec events = snapshot.events
+  spec newest = history.newest(events)
+  spec needs_reload = history.serving(events, seat) < newest == history.on_disk(events, seat)
+  spec has_failed = history.has_failed_reload(events, seat)
+  spec has_had_a_day = any i, event in events {
+    event.at <= snapshot.now - day and history.on_disk(events[..i + 1], seat) == newest
   }
+
+  claim (result.mark == :done) == (0 < newest == history.serving(events, seat))
+  claim (result.mark == :failed) == (needs_reload and has_failed)
+  claim (result.mark == :missed)
+    == (needs_reload and not has_failed and is_overdue(snapshot) and has_had_a_day)
+
+  claim match result.mark {
+    :done => any i, event in events {
+      reports(result, event)
+        and history.serving(events[..i], seat) < newest == history.serving(events[..i + 1], seat)
+    }
+    :failed => events.last_where(event => event.step == :reload_failed(seat)) is some(failure)
+      and reports(result, failure)
+    :missed | :pending => match history.last_told_to_reload(events, seat) {
+      some(told) if told.step == :reloaded(seat) =>
+        result.detail == "{moment_text(told.at)}. It reloaded the old file."
+      some(told) => result.detail == "{moment_text(told.at)}. It failed to reload the old file."
+      none => result.detail
+        == if result.mark == :missed { "Nothing has told it to reload." } else { "" }
+    }
+  }
+
+  title = "Reload with it"
+  if diagnosis.good_reload(snapshot, seat) is some(reloaded) {
+    return reported(title, :done, reloaded)
+  }
+
+  if diagnosis.failed_reload(snapshot, seat) is some(failure) {
+    return reported(title, :failed, failure)
+  }
+
+  delivery = snapshot.since_delivery(seat).first()
+  has_waited = delivery is some(copied) and snapshot.now - copied.at >= reload_time
+  if has_waited and diagnosis.is_straggler(snapshot, seat) {
+    detail = early_reload_text(snapshot, seat) else "Nothing has told it to reload."
+    return Check { title, mark: :missed, detail }
+  }
+
+  Check { title, mark: :pending, detail: early_reload_text(snapshot, seat) else "" }
+}
+
+// Describes a server's last reload of this renewal, when it's had none since the new file came.
+fn early_reload_text(snapshot: Snapshot, seat: Size) -> Text? {
+  told = try snapshot.since_renewal()
+    .last_where(event => event.step == :reloaded(seat) or event.step == :reload_failed(seat))
+  outcome = if told.step == :reloaded(seat) { "reloaded" } else { "failed to reload" }
+  "{moment_text(told.at)}. It {outcome} the old file."
+}
+
+spec fn is_overdue(snapshot: Snapshot) -> Bool {
+  snapshot.now >= snapshot.site.certificates[history.newest(snapshot.events)].issued + 2 * day
+}
+
+// Whether a check's words are the time of this event, and its note.
+spec fn reports(check: Check, event: Event) -> Bool {
+  check.detail == "{moment_text(event.at)}. {event.note}".trim()
 }
 
 fn latest(snapshot: Snapshot, step: Step) -> Event? {
@@ -70,6 +156,15 @@ fn reported(title: Str, mark: Mark, event: Event) -> Check {
 }
 
 pub fn verdict(snapshot: Snapshot, seat: Size) -> Text {
+  claim match diagnosis.holdup(snapshot, seat) {
+    none if history.newest(snapshot.events) == 0 => result.starts_with("There's no new certificate")
+    none => result.starts_with("It has reloaded")
+    some(:not_copied) => result.ends_with("It needs a copy, and then a reload.")
+    some(:copy_failed) => result.ends_with("until it's copied again.")
+    some(:not_reloaded) => result.ends_with("It needs a reload.")
+    some(:reload_failed) => result.starts_with("It has the new file, but its reload failed")
+  }
+
   if diagnosis.holdup(snapshot, seat) is some(holdup) { return explain(holdup) }
   if snapshot.site.is_renewed() {
     return "It has reloaded, and is serving the new certificate."

@@ -1,7 +1,7 @@
 // Why a server is behind, and how much that matters.
 import ./calendar { day }
 import ./history
-import ./replay { Snapshot }
+import ./replay { Event, Snapshot }
 
 // A healthy rollout is over in this time. Until then, a server may just be waiting for its turn.
 pub const rollout_time = 2 * day
@@ -37,12 +37,43 @@ pub fn holdup(snapshot: Snapshot, seat: Size) -> Holdup? {
   server = site.servers[seat]
   if server.serving == site.newest() { return none }
   if server.on_disk != site.newest() {
-    has_failed = snapshot.since_renewal().any(event => event.step == :copy_failed(seat))
-    return if has_failed { :copy_failed } else { :not_copied }
+    return if failed_copy(snapshot, seat) is none { :not_copied } else { :copy_failed }
   }
 
-  has_failed = snapshot.since_delivery(seat).any(event => event.step == :reload_failed(seat))
-  if has_failed { :reload_failed } else { :not_reloaded }
+  if failed_reload(snapshot, seat) is none { :not_reloaded } else { :reload_failed }
+}
+
+// The last failed copy of the latest renewal's file to a server.
+pub fn failed_copy(snapshot: Snapshot, seat: Size) -> Event? {
+  spec events = snapshot.events
+  claim (result is not none)
+    == (history.newest(events) > 0 and history.has_failed_copy(events, seat))
+  claim result is none or result == events.last_where(event => event.step == :copy_failed(seat))
+
+  snapshot.since_renewal().last_where(event => event.step == :copy_failed(seat))
+}
+
+// A server's last failed reload of that file.
+pub fn failed_reload(snapshot: Snapshot, seat: Size) -> Event? {
+  spec events = snapshot.events
+  claim (result is not none)
+    == (history.newest(events) > 0 and history.has_failed_reload(events, seat))
+  claim result is none or result == events.last_where(event => event.step == :reload_failed(seat))
+
+  snapshot.since_delivery(seat).last_where(event => event.step == :reload_failed(seat))
+}
+
+// The reload that moved a server to that file.
+pub fn good_reload(snapshot: Snapshot, seat: Size) -> Event? {
+  spec events = snapshot.events
+  spec newest = history.newest(events)
+  claim (result is not none) == (0 < newest == history.serving(events, seat))
+  claim result is none or any i, event in events {
+    result == some(event)
+      and history.serving(events[..i], seat) < newest == history.serving(events[..i + 1], seat)
+  }
+
+  snapshot.since_delivery(seat).first_where(event => event.step == :reloaded(seat))
 }
 
 // A straggler has failed a step, or is still behind when the rollout should have been over.

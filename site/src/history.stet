@@ -39,6 +39,14 @@ pub spec fn has_failed_reload(events: [Event], seat: Size) -> Bool {
   }
 }
 
+// This server's last reload, whether or not it worked, if that came after the latest renewal.
+pub spec fn last_told_to_reload(events: [Event], seat: Size) -> Event? {
+  i = try events.find_last_where(
+    event => event.step == :reloaded(seat) or event.step == :reload_failed(seat)
+  )
+  if 0 < newest(events[..i]) == newest(events) { events[i] } else { none }
+}
+
 // Whether these events leave a site exactly like this one.
 pub spec fn explains(events: [Event], site: Site) -> Bool {
   site.certificates.size == newest(events) + 1

@@ -83,12 +83,24 @@ pub fn Snapshot.renewed_at(self) -> Minute? {
 
 // The events from the latest renewal on. There are none if there's been no renewal.
 pub fn Snapshot.since_renewal(self) -> [Event] {
+  spec start = @events.size - result.size
+  claim start >= 0 and result == @events[start..]
+  claim every i in 0..@events.size {
+    (i >= start) == (0 < history.newest(@events) == history.newest(@events[..i + 1]))
+  }
+
   issued = @events.find_last_where(event => event.step == :issued) else return []
   @events[issued..]
 }
 
 // The events from the copy that first brought that renewal's file to a server, if one has.
 pub fn Snapshot.since_delivery(self, seat: Size) -> [Event] {
+  spec start = @events.size - result.size
+  claim start >= 0 and result == @events[start..]
+  claim every i in 0..@events.size {
+    (i >= start) == (0 < history.newest(@events) == history.on_disk(@events[..i + 1], seat))
+  }
+
   events = @since_renewal()
   copied = events.find_where(event => event.step == :copied(seat)) else return []
   events[copied..]

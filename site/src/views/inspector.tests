@@ -30,6 +30,15 @@ test "mx-2 is held up by its copy, and its useless reloads don't count" {
   expect tab.texts(css(".held dd")) == ["Old, to Apr 10", "Old, to Apr 10"]
 }
 
+test "when mx-2's file arrives, its reload is still to come, and its earlier one isn't denied" {
+  tab = inspecting("mx-2", april(9, 20))
+  expect marks(tab) == ["Done", "Done", "Not yet"]
+  expect tab.texts(css(".check small"))[2] == "Sun Apr 4, 10:00. It reloaded the old file."
+  expect tab.has_text(css(".verdict"), "It needs a reload.")
+  scrub(tab, april(9, 23))
+  expect marks(tab) == ["Done", "Done", "Done"]
+}
+
 test "servers of one site can each be stuck at a different step" {
   tab = inspecting("cdn-1", april(2, 0))
   expect marks(tab) == ["Done", "Done", "Done"]

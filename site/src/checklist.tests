@@ -1,0 +1,41 @@
+import ./helpers { pair_with }
+
+// The first server's card, as each step's mark and words.
+fn card(steps: [(Int, Step)], now: Int) -> List<Text> {
+  checks(pair_with(steps).at(now), 0)
+    .map(check => Text("{check.mark.label}. {check.detail}".trim()))
+}
+
+test "a late file's reload is missed after a day, and an earlier reload is still mentioned" {
+  steps: List<(Int, Step)> = [(0, :issued), (1, :reloaded(0)), (9, :copied(0)), (10, :copied(0))]
+  expect card(steps, each(9 * day, 10 * day - 1))[2]
+    == "Not yet. Tue Mar 2, 00:00. It reloaded the old file."
+  expect card(steps, 10 * day)[2] == "Missed. Tue Mar 2, 00:00. It reloaded the old file."
+}
+
+test "a prompt file's reload isn't missed until the rollout should be over" {
+  steps: List<(Int, Step)> = [(0, :issued), (0, :copied(0))]
+  expect card(steps, 2 * day - 1)[2] == "Not yet."
+  expect card(steps, 2 * day)[2] == "Missed. Nothing has told it to reload."
+}
+
+test "a reload that failed before the file came is mentioned, and isn't blamed" {
+  expect card([(0, :issued), (1, :reload_failed(0)), (1, :copied(0))], 5 * day)[2]
+    == "Missed. Tue Mar 2, 00:00. It failed to reload the old file."
+}
+
+test "a copy and a reload don't count when there's nothing new" {
+  expect card([(0, :copied(0)), (1, :reloaded(0))], 5 * day) == ["Not yet.", "Not yet.", "Not yet."]
+}
+
+test "an earlier renewal's steps aren't shown for a later one" {
+  expect card([(0, :issued), (1, :copied(0)), (2, :reloaded(0)), (3, :issued)], 5 * day)
+    == ["Done. Thu Mar 4, 00:00.", "Missed. No copy was ever attempted.", "Not yet."]
+}
+
+test "a step that's repeated keeps the time when it first worked" {
+  steps: List<(Int, Step)> = [
+    (0, :issued), (1, :copied(0)), (2, :reloaded(0)), (3, :copied(0)), (4, :reloaded(0)),
+  ]
+  expect card(steps, 5 * day)[1..] == ["Done. Tue Mar 2, 00:00.", "Done. Wed Mar 3, 00:00."]
+}

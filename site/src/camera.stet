@@ -13,7 +13,18 @@ const narrow_day_width = 5.6
 // `origin` is where the season's first minute falls.
 pub data Camera { width: F64, origin: F64, day_width: F64, seat_width: F64, is_narrow: Bool }
 
+// The proofs about pixels cover these widths, and about ten years either side of the season.
+pub spec fn is_usual_width(width: F64) -> Bool { 200.0 <= width <= 10_000.0 }
+
+pub spec fn is_usual_time(at: Minute) -> Bool { -5_000_000 <= at <= 5_000_000 }
+
+pub spec fn Camera.is_usual(self) -> Bool {
+  @origin.abs() <= 100_000.0 and 4.0 <= @day_width <= 100.0 and 20.0 <= @seat_width <= 62.0
+}
+
 pub fn Camera.new(width: F64, now: Minute) -> Camera {
+  claim if is_usual_width(width) and is_usual_time(now) { result.is_usual() }
+
   if width >= least_wide_width {
     seat_width = (width / 20.0).clamp(usual_seat_width, widest_seat)
     origin = most_seats * seat_width + 16.0
@@ -27,7 +38,27 @@ pub fn Camera.new(width: F64, now: Minute) -> Camera {
   Camera { width, origin, day_width: narrow_day_width, seat_width, is_narrow: true }
 }
 
-pub fn Camera.x(self, at: Minute) -> F64 { @origin + in_days(at) * @day_width }
+pub fn Camera.x(self, at: Minute) -> F64 {
+  claim if @is_usual() and is_usual_time(at) { result.abs() <= 1_000_000.0 }
+
+  @origin + in_days(at) * @day_width
+}
+
+// How many pixels apart two times are. A thousandth of one allows for rounding.
+pub proof fn spacing(camera: Camera, earlier: Minute, later: Minute) {
+  require camera.is_usual(), is_usual_time(earlier), is_usual_time(later), earlier <= later
+
+  spec gap = camera.x(later) - camera.x(earlier)
+  claim gap >= -0.001
+  claim if later - earlier <= day { gap <= 101.0 }
+  claim if later - earlier >= 90 * day { gap >= 359.0 }
+
+  days = in_days(later) - in_days(earlier)
+  prove days >= -0.000001
+  prove if later - earlier <= day { days <= 1.001 }
+  prove if later - earlier >= 90 * day { days >= 89.999 }
+  prove (gap - days * camera.day_width).abs() <= 0.0001
+}
 
 pub fn Camera.time_at(self, x: F64) -> Minute {
   ((x - @origin) / @day_width * F64(day)).round().to_int() else panic("the position isn't finite")

@@ -8,6 +8,10 @@ test "each site's events are in order, inside the season, and renew it once" {
   }
 }
 
+test "each site fits the stage, and its first ribbon is out before the season opens" {
+  expect scripts.all(script => script.servers.size <= 4 and 0 < script.first_expiry < 89 * day)
+}
+
 test "the season has two safe renewals, a near miss, an outage and a loose end" {
   expect at(end).map(snapshot => snapshot.fate(0)) == [
     :retired(28 * day + 5 * hour),

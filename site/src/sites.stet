@@ -21,6 +21,7 @@ pub data Server { name: Text, on_disk: Size = 0, serving: Size = 0 }
 
 pub type Site { pub readonly certificates: List<Certificate>, pub readonly servers: List<Server> }
   claim @certificates.size >= 1
+  claim every certificate in @certificates { certificate.expires == certificate.issued + 90 * day }
   // No server has a certificate that wasn't issued, or serves a newer one than it was given.
   claim every server in @servers { server.serving <= server.on_disk < @certificates.size }
 

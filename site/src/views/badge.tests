@@ -1,14 +1,15 @@
 import test_tabs { BrowserTab, css }
 import ../calendar { april, march }
+import ../season
 import ./driving { open_at, owl, scrub }
 
 with test_tabs
 
-// Which of the shop's ribbons is under a server's feet, going by where they are on the screen.
+// Which of its site's ribbons is under a server's feet, going by where they are on the screen.
 fn ribbon_under(tab: BrowserTab, name: Str) -> Int? {
   badge = tab.bounding_box(owl(name))
   (x, y) = (badge.x + badge.width / 2.0, badge.y + badge.height)
-  tab.bounding_boxes(css(".site-3 .cloth")).find_where(
+  tab.bounding_boxes(css(".lane:has([data-server={name}]) .cloth")).find_where(
     cloth => cloth.x <= x <= cloth.x + cloth.width and cloth.y <= y <= cloth.y + cloth.height
   )
 }
@@ -32,4 +33,14 @@ test "a badge stands on the old ribbon until its own reload" {
   expect ribbon_under(tab, "shop-1") == 1 and ribbon_under(tab, "shop-3") == 0
   scrub(tab, april(19, 15))
   expect ribbon_under(tab, "shop-3") == 1
+}
+
+test "on any screen, the four stragglers stand on old ribbons, and the other badges on new ones" {
+  tab = open_at(april(9, 20))
+  (width, height) = each((320, 740), (1280, 700), (1920, 1200))
+  tab.resize(width, height)
+  for name in season.scripts.flat_map(script => script.servers) {
+    expect ribbon_under(tab, name)
+      == if name is "mx-2" | "shop-3" | "cdn-2" | "cdn-4" { 0 } else { 1 }
+  }
 }

@@ -47,10 +47,17 @@ pub fn moment_text(at: Minute) -> Text {
 // A length of time, in hours when it's under two days. It's rounded down, so that it never promises
 // time that isn't there.
 pub fn span_text(minutes: Int) -> Text {
+  claim if minutes >= 2880 { result == "{minutes.floor_div(1440)} days" }
+  claim if 60 <= minutes < 2880 { result == "{minutes.floor_div(60)} h" }
+  claim if minutes < 60 { result == "{minutes} min" }
+
   if minutes >= 2 * day { return "{minutes / day} days" }
   if minutes >= hour { "{minutes / hour} h" } else { "{minutes} min" }
 }
 
 pub fn time_left_text(minutes: Int) -> Text {
+  claim (result == "expired") == (minutes <= 0)
+  claim if minutes > 0 { result == span_text(minutes) }
+
   if minutes <= 0 { "expired" } else { span_text(minutes) }
 }

@@ -97,3 +97,23 @@ pub proof fn last_move_catches_up(events: [Event], moves: [Move], seats: Size) {
     moves.last() is some(move) and caught_up_at(events, seats, move.at)
   }
 }
+
+// Whether `at` is the time of the event after which every server had a later certificate.
+pub spec fn passed_at(events: [Event], seats: Size, certificate: Size, at: Int) -> Bool {
+  any i, event in events {
+    event.at == at
+      and any seat in 0..seats { serving(events[..i], seat) <= certificate }
+      and every seat in 0..seats { serving(events[..i + 1], seat) > certificate }
+  }
+}
+
+pub proof fn last_move_passes(events: [Event], moves: [Move], seats: Size, certificate: Size) {
+  require explains_moves(events, moves), every move in moves { move.seat < seats }
+  require every seat in 0..seats { serving(events, seat) > certificate }
+
+  claim if moves.last_where(move => move.from <= certificate < move.to) is some(last) {
+    passed_at(events, seats, certificate, last.at)
+  } else {
+    seats == 0
+  }
+}

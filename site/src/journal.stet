@@ -1,5 +1,6 @@
 // The events of all the sites as one log, and the moments to stop at when stepping through it.
 import ./calendar { Minute, date_text }
+import ./history
 import ./layout { hop_time, unroll_time }
 import ./replay { Event, Snapshot }
 import ./season
@@ -24,9 +25,9 @@ pub fn entries(snapshots: [Snapshot]) -> List<Entry> {
         id: "{site}-{number}",
         site,
         at: event.at,
-        text: describe(snapshot, event),
+        text: describe(snapshot, number),
         note: event.note,
-        is_trouble: is_trouble(snapshot, event),
+        is_trouble: is_trouble(snapshot, number),
         stop: stop_for(event),
       })
     }
@@ -35,26 +36,42 @@ pub fn entries(snapshots: [Snapshot]) -> List<Entry> {
   all.sorted_by(entry => entry.at).reversed()
 }
 
-fn describe(snapshot: Snapshot, event: Event) -> Text {
-  servers = snapshot.site.servers
+fn describe(snapshot: Snapshot, number: Size) -> Text {
+  (event, servers) = (snapshot.events[number], snapshot.site.servers)
   match event.step {
     :attempted => "Renewal attempted"
     :validation_failed => "Validation failed"
     :issued => "New certificate issued, good to {date_text(event.at + certificate_lifetime)}"
     :copied(seat) => "File copied to {servers[seat].name}"
     :copy_failed(seat) => "Copy to {servers[seat].name} failed"
-    :reloaded(seat) if is_trouble(snapshot, event) => "{servers[seat].name} reloaded the old file"
-    :reloaded(seat) => "{servers[seat].name} reloaded and moved"
+    :reloaded(seat) => match reload_outcome(snapshot.events[..number], seat) {
+      :moved => "{servers[seat].name} reloaded and moved"
+      :old_file => "{servers[seat].name} reloaded the old file"
+      :nothing_new => "{servers[seat].name} reloaded, with nothing new"
+    }
     :reload_failed(seat) => "{servers[seat].name} failed to reload"
   }
 }
 
-fn is_trouble(snapshot: Snapshot, event: Event) -> Bool {
-  match event.step {
+fn is_trouble(snapshot: Snapshot, number: Size) -> Bool {
+  match snapshot.events[number].step {
     :validation_failed | :copy_failed(_) | :reload_failed(_) => true
-    :reloaded(seat) => not snapshot.moves.any(move => move.seat == seat and move.at == event.at)
+    :reloaded(seat) => reload_outcome(snapshot.events[..number], seat) == :old_file
     :attempted | :issued | :copied(_) => false
   }
+}
+
+type Outcome = moved | old_file | nothing_new
+
+// What comes of reloading a server after these events.
+fn reload_outcome(before: [Event], seat: Size) -> Outcome {
+  claim (result == :old_file) == (history.on_disk(before, seat) != history.newest(before))
+  claim (result == :nothing_new) == (history.serving(before, seat) == history.newest(before))
+
+  issued = before.find_last_where(event => event.step == :issued) else return :nothing_new
+  rollout = before[issued..]
+  copied = rollout.find_where(event => event.step == :copied(seat)) else return :old_file
+  if rollout[copied..].any(event => event.step == :reloaded(seat)) { :nothing_new } else { :moved }
 }
 
 // An event is best seen once its ribbon has unrolled, or its badge has landed.

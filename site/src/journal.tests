@@ -1,6 +1,21 @@
+import ./helpers { pair_with }
+import ./sites { Step }
+
 test "each motion is over before the next event, so stepping never skips one" {
   events = season.scripts.flat_map(script => script.events)
   for event in events {
     expect not events.any(other => event.at < other.at <= stop_for(event))
   }
+}
+
+test "a reload is logged by what it did, even among others of the same minute" {
+  steps: List<Step> = [:reloaded(0), :issued, :reloaded(0), :copied(0), :reloaded(0), :reloaded(0)]
+  log = entries([pair_with(steps.map(step => (0, step))).at(0)]).reversed()
+  expect [0, 2, 4, 5].map(i => log[i].text) == [
+    "a reloaded, with nothing new",
+    "a reloaded the old file",
+    "a reloaded and moved",
+    "a reloaded, with nothing new",
+  ]
+  expect log.map(entry => entry.is_trouble) == [false, false, true, false, false, false]
 }

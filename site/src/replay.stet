@@ -118,7 +118,11 @@ pub fn Snapshot.finished_at(self) -> Minute? {
 
 pub fn Snapshot.seats(self) -> List<Size> { List.filled_by(@site.servers.size, seat => seat) }
 
-pub fn Snapshot.minutes_left(self, seat: Size) -> Int { @site.minutes_left(seat, @now) }
+pub fn Snapshot.minutes_left(self, seat: Size) -> Int {
+  claim @now + result == @site.certificates[history.serving(@events, seat)].expires
+
+  @site.minutes_left(seat, @now)
+}
 
 pub fn Snapshot.is_down(self, seat: Size) -> Bool { @minutes_left(seat) <= 0 }
 
@@ -130,6 +134,29 @@ pub type Fate =
   | failed(minutes: Int)
 
 pub fn Snapshot.fate(self, certificate: Size) -> Fate {
+  spec end = @site.certificates[certificate].expires
+  spec seats = @site.servers.size
+
+  // No ribbon is written off, and no outage is called over, while a server is still on it.
+  claim if any server in @site.servers { server.serving == certificate } {
+    if @now < end {
+      result == :in_date
+    } else {
+      result is :failing(minutes) and end + minutes == @now
+    }
+  }
+
+  // Its time to spare, or its outage, is measured at the event that took the last server past it.
+  claim (result is :retired(_) | :failed(_))
+    == (seats > 0 and every server in @site.servers { server.serving > certificate })
+  claim if result is :retired(minutes) {
+    minutes >= 0 and history.passed_at(@events, seats, certificate, end - minutes)
+  }
+
+  claim if result is :failed(minutes) {
+    minutes > 0 and history.passed_at(@events, seats, certificate, end + minutes)
+  }
+
   expires = @site.certificates[certificate].expires
 
   // A server that's on an earlier certificate may still come to this one.
@@ -137,6 +164,7 @@ pub fn Snapshot.fate(self, certificate: Size) -> Fate {
     return if @now < expires { :in_date } else { :failing(@now - expires) }
   }
 
+  proof history.last_move_passes(@events, @moves, seats, certificate)
   last_off = @moves.last_where(move => move.from <= certificate < move.to) else return :in_date
   if last_off.at <= expires {
     :retired(expires - last_off.at)

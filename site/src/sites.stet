@@ -77,6 +77,8 @@ pub fn Site.minutes_left(self, seat: Size, now: Minute) -> Int {
 
 // How long the site has according to the renewal job, which only knows what it was last issued.
 pub fn Site.minutes_left_on_paper(self, now: Minute) -> Int {
+  claim now + result == @certificates[@certificates.size - 1].expires
+
   @certificates[@newest()].expires - now
 }
 

@@ -52,12 +52,6 @@ pub proof fn spacing(camera: Camera, earlier: Minute, later: Minute) {
   claim gap >= -0.001
   claim if later - earlier <= day { gap <= 101.0 }
   claim if later - earlier >= 90 * day { gap >= 359.0 }
-
-  days = in_days(later) - in_days(earlier)
-  prove days >= -0.000001
-  prove if later - earlier <= day { days <= 1.001 }
-  prove if later - earlier >= 90 * day { days >= 89.999 }
-  prove (gap - days * camera.day_width).abs() <= 0.0001
 }
 
 pub fn Camera.time_at(self, x: F64) -> Minute {

@@ -35,6 +35,28 @@ test "a badge whose reload fails jumps, and falls back" {
   expect pose_at(4 * day + hop_time, 0).level == 0.0
 }
 
+test "a badge that has moved doesn't drop back for another reload, even as its neighbor hops" {
+  script = pair_with([
+    (1, :issued), (2, :copied(0)), (2, :copied(1)), (3, :reloaded(1)), (4, :reloaded(1)),
+    (4, :reloaded(0)),
+  ])
+  expect [0, 1].map(seat => pose(script.at(4 * day), seat, ten_pixels_a_day).level) == [0.0, 1.0]
+}
+
+test "every hop of the season is smooth, from before its takeoff until after its landing" {
+  for script in season.scripts {
+    for event in script.events {
+      (:reloaded(seat) | :reload_failed(seat)) = event.step else continue
+      path =
+        List.filled_by(hop_time + 3, i => pose(script.at(event.at - 1 + i), seat, ten_pixels_a_day))
+      for i in 1..path.size {
+        expect (path[i].level - path[i - 1].level).abs() < 0.01
+          and (path[i].x - path[i - 1].x).abs() < 1.0
+      }
+    }
+  }
+}
+
 test "a straggler closes up to today's line, and is stranded where its ribbon ends" {
   expect [2, 20, 30, 40].map(days => pose_at(days * day, 0).x) == [-55.0, 175.0, 275.0, 275.0]
 }

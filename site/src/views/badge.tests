@@ -44,3 +44,15 @@ test "on any screen, the four stragglers stand on old ribbons, and the other bad
       == if name is "mx-2" | "shop-3" | "cdn-2" | "cdn-4" { 0 } else { 1 }
   }
 }
+
+test "a hopping badge is drawn between the two ribbons, and alone has its wings out" {
+  tab = open_at(march(20, 5))
+  tops = ["shop-1", "shop-2", "shop-3"].map(name => tab.bounding_box(owl(name)).y)
+  expect tops[0] < tops[1] < tops[2]
+  expect tab.texts(css(".is-airborne .name")) == ["shop-2"]
+  expect tab.texts(css(".owl:has(.wings) .name")) == ["shop-2"]
+}
+
+test "a straggler holds a file only if its copy arrived" {
+  expect open_at(april(2, 0)).texts(css(".owl:has(.file) .name")) == ["shop-3", "cdn-2"]
+}

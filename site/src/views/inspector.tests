@@ -51,6 +51,20 @@ test "servers of one site can each be stuck at a different step" {
   expect marks(tab) == ["Done", "Missed", "Not yet"]
 }
 
+test "the card's ticks, crosses and colors agree with its words" {
+  (name, mark, label) = each(("cdn-4", "missed", "Missed"), ("mx-2", "failed", "Failed"))
+  tab = inspecting(name, april(2, 0))
+  rows = ["done", mark, "pending"]
+  expect rows.map(row => tab.texts(css(".check.is-{row} em"))) == [["Done"], [label], ["Not yet"]]
+  expect tab.count(css(".inspector.is-straggling")) == 1
+
+  // The Close button has the same cross.
+  cross = tab.attribute(css(".inspector header path"), "d")
+  expect tab.attribute(css(".is-{mark} .mark path"), "d") == cross
+  expect tab.attribute(css(".is-done .mark path"), "d") != cross
+  expect tab.count(css(".is-pending .mark path")) == 0
+}
+
 test "the card follows its server back through time, and shows nothing of the future" {
   tab = inspecting("api-1", march(25, 10))
   expect marks(tab) == ["Done", "Done", "Done"]

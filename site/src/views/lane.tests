@@ -37,6 +37,14 @@ test "servers that are waiting their turn aren't counted as stragglers" {
   expect open_at(march(3, 7)).texts(css(".totals dd")) == ["1", "0", "0", "0"]
 }
 
+test "a total is colored once it's above zero" {
+  tab = open_at(0)
+  expect tab.count(css(".totals :is(.is-good, .is-uneasy, .is-bad)")) == 0
+  scrub(tab, april(17, 22))
+  expect ["good", "uneasy", "bad"].flat_map(tone => tab.texts(css(".totals .is-{tone} dd")))
+    == ["3", "2", "1"]
+}
+
 test "a cross is drawn at the time of its failure" {
   tab = open_at(march(21, 3))
   line = tab.bounding_box(css(".today"))

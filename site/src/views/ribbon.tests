@@ -30,3 +30,17 @@ test "an outage is drawn from its ribbon's end to today's line" {
   expect (gap.x + gap.width - (line.x + line.width / 2.0)).abs() < 0.5
   expect tab.texts(css(".is-outage")) == ["down for 34 h"]
 }
+
+test "a fresh ribbon shows its roll until it's fully out, and then its date" {
+  tab = open_at(march(19, 9))
+  expect tab.count(css(".site-3 .roll")) == 1 and tab.count(css(".site-3 .expiry")) == 1
+  scrub(tab, march(19, 10))
+  expect tab.count(css(".site-3 .roll")) == 0 and tab.count(css(".site-3 .expiry")) == 2
+}
+
+test "a ribbon is expired from the minute that its server goes down, and doesn't fade under it" {
+  tab = open_at(april(17, 22))
+  expect tab.texts(css(".site-3 :is(.expiry, .ending)"))
+    == ["expired Apr 17", "just went down", "expires Jun 16"]
+  expect tab.count(css(".site-3 .is-spent")) == 0
+}

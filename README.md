@@ -6,7 +6,7 @@ the one that it's really serving. Of the five sites, one goes by the book, one k
 validation, one has a near miss, one has an outage, and one is left for the audience to solve.
 
     stet run --watch    # serves it at http://127.0.0.1:8080
-    stet test           # needs Chromium, for the page tests
+    stet test --scripts # needs Chromium
     stet prove
     stet release        # writes a static site to site/dist, which works in any folder
 
@@ -26,37 +26,58 @@ experimental, and this one has only been tried in Chromium.
 ## Its rules
 
 The proofs cover any season, and not just this one. They say nothing of a call that panics, as a
-copy to a server that doesn't exist would. No proof covers what's drawn: page tests read that back.
+copy to a server that doesn't exist would. That a season's events are in the order of time is checked
+as the page is built. The proofs stop at the values that the views are given. How those are drawn,
+and how a date is written, are only tested.
 
-**A server's time left comes from the certificate that it's serving.** That's proved of the count in
-minutes. So is that a server is down exactly when that certificate has expired, and that a site's
-"Actually served" is the least that any of its servers has. Rounding to days is only tested.
+**A server's time left comes from the certificate that it's serving.** That's proved, of the count in
+minutes and of its rounding. So is that a server is down exactly when that certificate has expired,
+that "Actually served" is the least that any of a site's servers has, and that "On paper" is the
+newest certificate's.
 
-**A server moves only when it reloads with the new file.** It's proved that a step changes what a
-server serves only if it's that server's reload, and then to the file on its disk, and that only a
-successful copy changes that file. In a replay, it's proved that no server has moved unless it's had
-both a copy and a reload by then. That the steps are replayed in order is only tested, against a
-separate model on generated seasons.
+**A server moves only when it reloads with the new file.** It's proved that at any moment a server is
+serving whatever was on its disk at its last successful reload, and that its disk has whatever was
+newest at its last successful copy. So it has left its first certificate exactly when there's been an
+issue, a copy and a reload, in that order.
+
+**An owl perches on the ribbon that it's serving.** It's proved that an owl is in the air for just the
+six hours after each of its own reloads, failed or not, and is otherwise at that ribbon's level. It's
+also proved that its middle is between the ribbon's ends, once the ribbon is six hours old. That part
+covers up to four servers, a stage of 200 to 10,000 pixels, and dates within nine years of the season.
+The path of a hop, that owls stay in sight and don't overlap, and that a ribbon's end lines up with
+today's line as it expires, are only tested.
 
 **A renewal is finished only when its last server has moved.** It's proved to be called finished
-exactly when a new certificate was issued and every server is serving the newest. The date that it
-finished, and the totals, are only tested.
+exactly when a new certificate was issued and every server is serving the newest, and to be dated by
+the reload that moved the last one. The four totals are proved. So is that a ribbon isn't written off
+while a server is on it, and that its time to spare, or its outage, is measured when the last one
+left. What a lane says of a renewal that isn't finished is otherwise only tested.
 
 **A moment looks the same however it's reached.** All that's shown of the season is worked out afresh
 from one number, the minute. Even the hops and the unrolling run on the season's clock. It's proved
 that a moment holds just the events up to it, and that a jump within the season lands on its minute.
-That the picture matches is only tested, by playing, jumping and rewinding to four moments and
-comparing the words and where everything is.
+That the picture matches is only tested, in three ways:
 
-**The card blames the right step.** It's proved that the copy is found to be the holdup exactly when
-the server lacks the newest file, and that there's no holdup exactly when it's serving that file.
-Telling a failed step from one that was never tried, and the card's words, are only tested.
+- A page test plays, jumps and rewinds to four moments, and compares the words and where everything is.
+- Page tests can't see colors, so test/same_look.mjs compares the built page's pixels, on the real
+  clock. It tries three moments, on a wide light screen and a narrow dark one, and also fails if
+  anything there has a transition or an animation.
+- A test reads the project's style sheets, and fails if any rule has one.
+
+**The card blames the right step.** Each step's mark is proved against the events, and so are its
+words, with the event whose time and note they give. So is the advice at the top, and who counts as a
+straggler. All three steps are done exactly when the server is serving the latest renewal's
+certificate, and no step is blamed unless those before it are done. The two boxes at the card's foot
+are only tested. So is the log, though what it finds that each reload did is proved.
 
 ## Where the brief was silent
 
 - Certificates last 90 days. Time left is rounded down, and is in hours for the last two days.
-- A server is a straggler once its copy or its reload has failed, or if it's still behind two days
-  after the renewal. It still counts as one while it's down.
+- A server is a straggler while a failed copy or reload is holding it up, or if it's still behind two
+  days after the renewal. It still counts as one while it's down.
+- A card is about the latest certificate to be issued. A step that hasn't been tried is "Missed" from
+  two days after that, but a reload isn't until the file has been on the disk for a day. A reload from
+  before the file came doesn't count, though the card mentions it.
 - A hop starts at the reload and lasts six hours of the season. The figures change at the reload, so
   an owl that has spread its wings already shows its new days. Stepping to an event stops once its
   motion is over.
@@ -65,11 +86,13 @@ Telling a failed step from one that was never tried, and the card's words, are o
 
 ## The code
 
-It's all in site/src, with each file's tests and styles beside it.
+It's all in site/src, with each file's tests and styles beside it. test/ has the script that
+compares pixels, and proofs/ is kept by `stet prove`.
 
 | Files | What they hold |
 |-|-|
 | sites, replay, diagnosis, progress, playhead | The rules, and their claims |
+| history | What the events mean, for the claims to judge the code by |
 | season, story | The invented events, and the narration |
 | camera, layout, pace | Where things are, and how fast they go |
 | calendar, checklist, journal, bookmark | Times, cards, the log and links, as text |

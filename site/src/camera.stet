@@ -13,7 +13,7 @@ const narrow_day_width = 5.6
 // `origin` is where the season's first minute falls.
 pub data Camera { width: F64, origin: F64, day_width: F64, seat_width: F64, is_narrow: Bool }
 
-// The proofs about pixels cover these widths, and about ten years either side of the season.
+// The proofs about pixels cover these widths, and over nine years either side of the season.
 pub spec fn is_usual_width(width: F64) -> Bool { 200.0 <= width <= 10_000.0 }
 
 pub spec fn is_usual_time(at: Minute) -> Bool { -5_000_000 <= at <= 5_000_000 }

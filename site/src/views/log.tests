@@ -1,6 +1,6 @@
 import test_tabs { css }
 import ../calendar { march }
-import ./driving { open_at, today }
+import ./driving { open_at, scrub, today }
 
 with test_tabs
 
@@ -40,4 +40,13 @@ test "stepping goes through the events, and back to the start" {
 
   for _ in 0..4 { tab.click("Previous event") }
   expect tab.is_disabled("Previous event") and tab.count(css("#log li")) == 0
+}
+
+test "a log that was scrolled still shows what has just happened" {
+  tab = open_at(march(20, 0))
+  tab.resize(1440, 900)
+  tab.scroll_by(css("#log"), 0.0, 200.0)
+  expect tab.bounding_box(css("#log li:first-child")).y < tab.bounding_box(css("#log")).y
+  scrub(tab, march(26, 0))
+  expect tab.bounding_box(css("#log li:first-child")).y == tab.bounding_box(css("#log")).y
 }

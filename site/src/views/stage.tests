@@ -1,4 +1,4 @@
-import test_tabs { BrowserTab, css, wait }
+import test_tabs { BrowserTab, css, open_tab, wait }
 import ../calendar { april, hour, march }
 import ../season
 import ./driving { open_at, owl, scrub, today }
@@ -50,4 +50,45 @@ test "a moment looks the same whether it's played to, jumped to or rewound to" {
 
   wait(5s)
   expect picture(tab) == played
+}
+
+type Way = jumping | rewinding | key | log_line | playing | behind_a_card
+
+test "a moment is laid out as its link is, whatever was scrolled or opened on the way to it" {
+  set_time_limit(120s)
+
+  // A chapter starts here, as api-2 lands. The window is short enough for a card to hide the log.
+  moment = march(26, 0)
+  tab = open_tab("/#{moment}")
+  tab.resize(1440, 830)
+  everything = css("main *")
+  linked = tab.bounding_boxes(everything)
+
+  way = each(Way.jumping, :rewinding, :key, :log_line, :playing, :behind_a_card)
+  scrub(tab, match way {
+    :jumping | :behind_a_card => march(20, 0)
+    :rewinding | :log_line => april(1, 0)
+    :key | :playing => moment - hour
+  })
+
+  tab.scroll_by(css("#log"), 0.0, 200.0)
+
+  match way {
+    :jumping | :rewinding => scrub(tab, moment)
+    :key => tab.press("shift+right")
+    :log_line => tab.click(css(".log b", text: "api-2 reloaded and moved"))
+    :playing => {
+      tab.click("Pause at each chapter")
+      tab.click("Play")
+      wait(1s)
+    }
+    :behind_a_card => {
+      tab.click(owl("shop-3"))
+      scrub(tab, moment)
+      tab.click("Close")
+    }
+  }
+
+  expect today(tab) == moment_text(moment)
+  expect tab.bounding_boxes(everything) == linked
 }

@@ -82,6 +82,8 @@ are only tested. So is the log, though what it finds that each reload did is pro
   an owl that has spread its wings already shows its new days. Stepping to an event stops once its
   motion is over.
 - 1× is 18 hours a second. From a server's last day until it has landed, that drops to a third.
+- The log scrolls back to its latest line at each new event, each pause or jump, and when a card opens
+  or closes. The page and the card stay where they've been scrolled to.
 - A narrow screen keeps today in the middle, and slides the ribbons past it.
 
 ## The code

@@ -1,12 +1,23 @@
 // What has happened so far. Each line is a way back to its moment.
-import ../calendar { moment_text }
+import ../calendar { Minute, moment_text }
 import ../journal { Entry }
 import ../player
 import ../season
+import ../selection
 import ./legend { Legend }
 
 pub view EventLog() {
   live entries = journal.entries(player.snapshots)
+  live paused_at: Minute? = if player.is_playing { none } else { player.now }
+
+  // A browser holds a scrolled list still as lines come and go, which would hide the latest ones.
+  // On a short screen a card takes the log's place, and it can't be scrolled until it's back.
+  task show_latest {
+    restart on @entries.size, @paused_at, selection.chosen is none
+
+    await next_draw()
+    Window.scroll("log", 0, 0)
+  }
 
   <section class="log panel" aria-labelledby="log-title" tabindex="-1">
     <h2 id="log-title">
@@ -23,13 +34,8 @@ pub view EventLog() {
 }
 
 view Line(entry: Entry) {
-  fn go_back() {
-    player.seek(entry.stop)
-    Window.scroll("log", 0, 0)
-  }
-
   <li class="site-{entry.site}" class.is-trouble={entry.is_trouble}>
-    <button class="plain" on.click={go_back()}>
+    <button class="plain" on.click={player.seek(entry.stop)}>
       <b>{entry.text}</b>
       if not entry.note.is_empty() { <span>{entry.note}</span> }
       <small>"{season.scripts[entry.site].host} · {moment_text(entry.at)}"</small>

@@ -27,3 +27,10 @@ test "a damaged link opens at the start" {
   tab = open_tab(each("/#soon", "/#-5/mx-2", "/#99999999999999999999", "/#0/nobody"))
   expect today(tab) == "Mon Mar 1, 00:00" and tab.count(css(".inspector")) == 0
 }
+
+test "a link works a second time in the tab that it opened" {
+  tab = open_tab("/#69000/shop-3")
+  scrub(tab, 0)
+  tab.visit("/#69000/shop-3")
+  expect today(tab) == "Sat Apr 17, 22:00"
+}

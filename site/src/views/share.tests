@@ -34,3 +34,16 @@ test "a link works a second time in the tab that it opened" {
   tab.visit("/#69000/shop-3")
   expect today(tab) == "Sat Apr 17, 22:00"
 }
+
+test "a link sets the moment and the card, and pauses, whatever the tab was doing" {
+  (link, shown) = each(
+    ("/#60/shop-3", "Mon Mar 1, 01:00; shop-3 shop.jam.example; Play"),
+    ("/#120", "Mon Mar 1, 02:00; Play"),
+  )
+  tab = open_tab("/#180/web-1")
+  for pressed in ["Play", "Next chapter", owl("mx-2"), "Play"] {
+    tab.click(pressed)
+    tab.visit(link)
+    expect tab.texts(css(".today, .inspector h2, .play")).join("; ") == shown
+  }
+}

@@ -7,9 +7,18 @@ import ../bookmark { Bookmark }
 import ../player
 import ../selection
 
-task open_link {
+task follow_links {
   restart on router.fragment()
 
+  loop {
+    open_link()
+
+    // This is the only sign of a link to the address that the tab already has.
+    await Window.wait_for(["popstate"])
+  }
+}
+
+fn open_link() {
   linked = bookmark.parse(router.fragment()) else return
   player.seek(linked.at)
   if linked.pick is some(pick) { selection.inspect(pick) } else { selection.close() }

@@ -1,6 +1,6 @@
 import test_tabs { BrowserTab, css, open_blank_tab }
 import ../calendar { march }
-import ./driving { open_at, scrub, today }
+import ./driving { open_at, owl, scrub, today }
 
 with test_tabs
 
@@ -44,4 +44,15 @@ test "a date's mark is where today's line stands at the start of that day" {
   tab = open_at(march(15, 0))
   mark = tab.bounding_box(css(".ruler span", text: "Mar 15"))
   expect (mark.x - tab.bounding_box(css(".ruler")).x - line_x(tab)).abs() < 0.5
+}
+
+test "the flag can still be dragged once the ruler has scrolled out of sight" {
+  tab = open_at(march(10, 12))
+  tab.resize(390, 740)
+  tab.click(owl("cdn-4"))
+  expect tab.bounding_box(css(".ruler")).y < -50.0
+  tab.point_at(css(".today time"), 70.0, 12.0)
+  tab.pointer_down()
+  tab.point_at(css(".today time"), 126.0, 12.0)
+  expect today(tab) == "Sat Mar 20, 12:00"
 }

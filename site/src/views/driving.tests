@@ -12,4 +12,8 @@ pub fn scrub(tab: BrowserTab, to: Minute) { tab.type("Time in the season", "{to 
 
 pub fn today(tab: BrowserTab) -> Text { tab.texts(css(".today"))[0] }
 
+pub fn hours_shown(tab: BrowserTab) -> Int {
+  tab.value("Time in the season").to_int() else panic("the slider has no value")
+}
+
 pub fn owl(name: Str) -> Text { css(".owl[data-server={name}]") }

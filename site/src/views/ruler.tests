@@ -1,6 +1,6 @@
 import test_tabs { BrowserTab, css, open_blank_tab }
 import ../calendar { march }
-import ./driving { open_at, owl, scrub, today }
+import ./driving { hours_shown, open_at, owl, scrub, today }
 
 with test_tabs
 
@@ -55,4 +55,24 @@ test "the flag can still be dragged once the ruler has scrolled out of sight" {
   tab.pointer_down()
   tab.point_at(css(".today time"), 126.0, 12.0)
   expect today(tab) == "Sat Mar 20, 12:00"
+}
+
+test "any part of the flag is a handle, on any screen and however the page is scrolled" {
+  tab = open_at(march(2, 0))
+  tab.resize(each(390, 1280), 450)
+  tab.focus(owl(each("web-1", "cdn-4")))
+  flag = css(".today time")
+  for x in [8.0, 72.0, 136.0] {
+    (before, hours) = (today(tab), hours_shown(tab))
+    tab.point_at(flag, x, 12.0)
+    tab.pointer_down()
+    expect today(tab) == before
+    tab.point_at(flag, x + 20.0, 12.0)
+    expect hours_shown(tab) > hours
+
+    dropped = today(tab)
+    tab.pointer_up()
+    tab.point_at(flag, 40.0, 12.0)
+    expect today(tab) == dropped
+  }
 }

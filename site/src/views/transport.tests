@@ -1,12 +1,8 @@
 import test_tabs { BrowserTab, wait }
 import ../calendar { april, march }
-import ./driving { open_at, scrub, today }
+import ./driving { hours_shown, open_at, scrub, today }
 
 with test_tabs
-
-fn hours_shown(tab: BrowserTab) -> Int {
-  tab.value("Time in the season").to_int() else panic("the slider has no value")
-}
 
 fn hours_in_a_second(tab: BrowserTab) -> Int {
   before = hours_shown(tab)

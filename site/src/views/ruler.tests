@@ -23,20 +23,20 @@ test "today's line follows a drag along the ruler, as far as the season goes" {
   expect today(tab) == "Mon Apr 26, 00:00"
 }
 
-test "a finger picks up the flag without a jump, and a panning stage doesn't run away with it" {
+test "a finger picks up the flag or its line without a jump, and a panning stage doesn't run away" {
   tab = open_blank_tab()
   tab.add_touch_screen()
   tab.resize(390, 800)
   tab.visit("/")
   scrub(tab, march(10, 12))
-  x = line_x(tab) + 40.0
-  tab.finger_down(css(".ruler"), x, 20.0)
+  (handle, x, y) = each((css(".today time"), 112.0, 12.0), (css(".ruler"), line_x(tab), 44.0))
+  tab.finger_down(handle, x, y)
   expect today(tab) == "Wed Mar 10, 12:00"
-  for moved in [28.0, 56.0] { tab.finger_move(css(".ruler"), x + moved, 20.0) }
+  for moved in [28.0, 56.0] { tab.finger_move(handle, x + moved, y) }
   expect today(tab) == "Sat Mar 20, 12:00"
 
   tab.cancel_touch()
-  tab.point_at(css(".ruler"), 20.0, 40.0)
+  tab.point_at(handle, 20.0, y)
   expect today(tab) == "Sat Mar 20, 12:00"
 }
 

@@ -1,10 +1,10 @@
 // The timeline: a ruler, a lane for each site, and today's line across them all.
 import page
-import ../calendar { moment_text }
 import ../camera { Camera }
 import ../player
 import ./lane { Lane }
 import ./ruler { Ruler }
+import ./today { Today }
 
 pub view Stage() {
   // The window stands in until the stage is measured, so that a phone starts with its own layout.
@@ -21,9 +21,7 @@ pub view Stage() {
       for index, snapshot in player.snapshots key index {
         <Lane index={index} snapshot={snapshot} camera={@lens}/>
       }
-      <div class="today" style.left="{@lens.x(player.now)}px">
-        <time>{moment_text(player.now)}</time>
-      </div>
+      <Today camera={@lens}/>
     </div>
   </section>
 }

@@ -1,5 +1,5 @@
 import test_tabs { BrowserTab, css, open_tab, wait }
-import ../calendar { april, hour, march }
+import ../calendar { april, hour, march, moment_text }
 import ../season
 import ./driving { open_at, owl, scrub, today }
 

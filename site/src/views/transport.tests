@@ -1,4 +1,4 @@
-import test_tabs { BrowserTab, wait }
+import test_tabs { BrowserTab, css, wait }
 import ../calendar { april, march }
 import ./driving { hours_shown, open_at, scrub, today }
 
@@ -66,4 +66,14 @@ test "time in a hidden tab isn't made up afterward" {
 
   // That's 9 hours for the half second, and at most one frame's 4½ for the hidden minute.
   expect 9 <= hours_shown(tab) - before <= 14
+}
+
+test "the replay doesn't run on while the slider's thumb is held" {
+  tab = open_at(0)
+  tab.set_frame_rate(4)
+  tab.click("Play")
+  slider = css(".scrubber input")
+  tab.point_at(slider, 8.0, tab.bounding_box(slider).height / 2.0)
+  tab.pointer_down()
+  expect hours_in_a_second(tab) == 0
 }

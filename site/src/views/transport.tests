@@ -77,3 +77,23 @@ test "the replay doesn't run on while the slider's thumb is held" {
   tab.pointer_down()
   expect hours_in_a_second(tab) == 0
 }
+
+test "whatever can be dragged to scrub pauses as soon as it's held, and stays paused" {
+  tab = open_at(0)
+  tab.resize(390, 800)
+  tab.set_frame_rate(4)
+
+  // Each is held right where the time already is.
+  (handle, x, y) = each(
+    (css(".today time"), 72.0, 12.0),
+    (css(".ruler"), tab.bounding_box(css(".ruler")).width / 2.0, 44.0),
+    (css(".scrubber input"), 8.0, 8.0),
+  )
+  tab.click("Play")
+  tab.point_at(handle, x, y)
+  expect tab.texts(css(".play")) == ["Pause"]
+  tab.pointer_down()
+  expect tab.texts(css(".play")) == ["Play"]
+  tab.pointer_up()
+  expect hours_in_a_second(tab) == 0
+}

@@ -68,6 +68,7 @@ view Scrubber() {
       min="0"
       max={season.end / hour}
       value={player.now / hour}
+      on.pointerdown={player.pause()}
       on.input={player.seek(value * hour)}
     />
     <ChapterMarks/>

@@ -42,6 +42,16 @@ test "a certificate's fate is settled by the last server to leave it" {
   expect pair_finishing_on(32).at(50 * day).fate(0) == :failed(2 * day)
 }
 
+test "a certificate that nobody served has no outage, and no time to spare" {
+  expect pair_with([(0, :issued)]).at(95 * day).fate(1) is not :failing(_)
+
+  // Both servers skip it, either before it expires or after.
+  rollout: List<Step> = [:issued, :copied(0), :copied(1), :reloaded(0), :reloaded(1)]
+  skipped_on = each(10, 92)
+  script = pair_with([(0, Step.issued)] + rollout.map(step => (skipped_on, step)))
+  expect script.at(95 * day).fate(1) is not (:retired(_) | :failed(_))
+}
+
 test "only the straggler goes down, at the minute of expiry" {
   script = pair_finishing_on(32)
   expect not script.at(30 * day - 1).is_down(1)

@@ -98,22 +98,31 @@ pub proof fn last_move_catches_up(events: [Event], moves: [Move], seats: Size) {
   }
 }
 
-// Whether `at` is the time of the event after which every server had a later certificate.
-pub spec fn passed_at(events: [Event], seats: Size, certificate: Size, at: Int) -> Bool {
+spec fn is_served(events: [Event], seats: Size, certificate: Size) -> Bool {
+  any seat in 0..seats { serving(events, seat) == certificate }
+}
+
+pub spec fn was_ever_served(events: [Event], seats: Size, certificate: Size) -> Bool {
+  any done in 0..=events.size { is_served(events[..done], seats, certificate) }
+}
+
+// Whether `at` is the time of an event before which a server was on this certificate, and since
+// which none has been.
+pub spec fn left_at(events: [Event], seats: Size, certificate: Size, at: Int) -> Bool {
   any i, event in events {
     event.at == at
-      and any seat in 0..seats { serving(events[..i], seat) <= certificate }
-      and every seat in 0..seats { serving(events[..i + 1], seat) > certificate }
+      and is_served(events[..i], seats, certificate)
+      and every later in i + 1..=events.size { not is_served(events[..later], seats, certificate) }
   }
 }
 
-pub proof fn last_move_passes(events: [Event], moves: [Move], seats: Size, certificate: Size) {
+pub proof fn last_move_leaves(events: [Event], moves: [Move], seats: Size, certificate: Size) {
   require explains_moves(events, moves), every move in moves { move.seat < seats }
-  require every seat in 0..seats { serving(events, seat) > certificate }
+  require not is_served(events, seats, certificate)
 
-  claim if moves.last_where(move => move.from <= certificate < move.to) is some(last) {
-    passed_at(events, seats, certificate, last.at)
+  claim if moves.last_where(move => move.from == certificate) is some(last) {
+    left_at(events, seats, certificate, last.at)
   } else {
-    seats == 0
+    not was_ever_served(events, seats, certificate)
   }
 }

@@ -136,9 +136,10 @@ pub type Fate =
 pub fn Snapshot.fate(self, certificate: Size) -> Fate {
   spec end = @site.certificates[certificate].expires
   spec seats = @site.servers.size
+  spec is_served = any server in @site.servers { server.serving == certificate }
 
   // No ribbon is written off, and no outage is called over, while a server is still on it.
-  claim if any server in @site.servers { server.serving == certificate } {
+  claim if is_served {
     if @now < end {
       result == :in_date
     } else {
@@ -146,15 +147,19 @@ pub fn Snapshot.fate(self, certificate: Size) -> Fate {
     }
   }
 
-  // Its time to spare, or its outage, is measured at the event that took the last server past it.
+  // One that nobody is on is never said to be taking the site down.
+  claim (result is :in_date | :failing(_)) == is_served
+
+  // Its time to spare, or its outage, is measured at the event that took the last server off it.
   claim (result is :retired(_) | :failed(_))
-    == (seats > 0 and every server in @site.servers { server.serving > certificate })
+    == (history.was_ever_served(@events, seats, certificate)
+      and every server in @site.servers { server.serving > certificate })
   claim if result is :retired(minutes) {
-    minutes >= 0 and history.passed_at(@events, seats, certificate, end - minutes)
+    minutes >= 0 and history.left_at(@events, seats, certificate, end - minutes)
   }
 
   claim if result is :failed(minutes) {
-    minutes > 0 and history.passed_at(@events, seats, certificate, end + minutes)
+    minutes > 0 and history.left_at(@events, seats, certificate, end + minutes)
   }
 
   expires = @site.certificates[certificate].expires
@@ -164,7 +169,7 @@ pub fn Snapshot.fate(self, certificate: Size) -> Fate {
     return if @now < expires { :in_date } else { :failing(@now - expires) }
   }
 
-  proof history.last_move_passes(@events, @moves, seats, certificate)
+  proof history.last_move_leaves(@events, @moves, seats, certificate)
   last_off = @moves.last_where(move => move.from <= certificate < move.to) else return :in_date
   if last_off.at <= expires {
     :retired(expires - last_off.at)

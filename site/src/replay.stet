@@ -126,8 +126,10 @@ pub fn Snapshot.minutes_left(self, seat: Size) -> Int {
 
 pub fn Snapshot.is_down(self, seat: Size) -> Bool { @minutes_left(seat) <= 0 }
 
-// How a certificate's working life ended, or that it hasn't.
+// How a certificate's working life ended, or that it hasn't. It's `unserved` while nobody is on it,
+// unless it has been served and never can be again.
 pub type Fate =
+  | unserved
   | in_date
   | retired(minutes_to_spare: Int)
   | failing(minutes_so_far: Int)
@@ -163,14 +165,15 @@ pub fn Snapshot.fate(self, certificate: Size) -> Fate {
   }
 
   expires = @site.certificates[certificate].expires
-
-  // A server that's on an earlier certificate may still come to this one.
-  if @site.servers.any(server => server.serving <= certificate) {
+  if @site.servers.any(server => server.serving == certificate) {
     return if @now < expires { :in_date } else { :failing(@now - expires) }
   }
 
+  // A server that's on an earlier certificate may still come to this one.
+  if @site.servers.any(server => server.serving < certificate) { return :unserved }
+
   proof history.last_move_leaves(@events, @moves, seats, certificate)
-  last_off = @moves.last_where(move => move.from <= certificate < move.to) else return :in_date
+  last_off = @moves.last_where(move => move.from == certificate) else return :unserved
   if last_off.at <= expires {
     :retired(expires - last_off.at)
   } else {

@@ -33,7 +33,7 @@ pub view Ribbon(snapshot: Snapshot, certificate: Size, camera: Camera) {
 // What's written past a ribbon's end. An outage is drawn to scale.
 view Ending(fate: Fate, camera: Camera) {
   match fate {
-    :in_date => {}
+    :unserved | :in_date => {}
     :retired(minutes) => <span class="ending">"{span_text(minutes)} to spare"</span>
     :failing(minutes) | :failed(minutes) => {
       <span class="ending is-outage">

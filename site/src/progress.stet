@@ -7,7 +7,19 @@ import ./replay { Snapshot }
 pub type Renewal = not_started | validating | blocked | unfinished | finished
 
 pub fn renewal(snapshot: Snapshot) -> Renewal {
+  spec events = snapshot.events
+  spec has_issue = history.newest(events) > 0
   claim (result == :finished) == snapshot.site.is_finished()
+  claim (result is :unfinished | :finished) == has_issue
+  claim (result == :not_started) == every event in events {
+    event.step is not (:attempted | :validation_failed | :issued)
+  }
+
+  // Until something is issued, a failed validation stays up for as long as nobody tries again.
+  claim (result == :blocked)
+    == (not has_issue and any i, event in events {
+      event.step == :validation_failed and every later in events[i..] { later.step != :attempted }
+    })
 
   if snapshot.site.is_finished() { return :finished }
   if snapshot.site.is_renewed() { return :unfinished }
@@ -19,6 +31,11 @@ pub fn renewal(snapshot: Snapshot) -> Renewal {
 pub fn renewal_text(snapshot: Snapshot) -> Text {
   claim result.starts_with("Finished") == snapshot.site.is_finished()
   claim if snapshot.finished_at() is some(at) { result == "Finished {date_text(at)}" }
+
+  // Whenever a server is behind, the lane says so, and counts those that aren't.
+  spec servers = snapshot.site.servers
+  spec moved = servers.count(server => server.serving == history.newest(snapshot.events))
+  claim if moved < servers.size { result == "Unfinished: {moved} of {servers.size} moved" }
 
   match renewal(snapshot) {
     :not_started => "Not renewed yet"

@@ -10,7 +10,14 @@ pub const scripts: List<Script> = [
   by_the_book(), failed_validations(), near_miss(), outage(), loose_end(),
 ]
 
-pub fn at(now: Minute) -> List<Snapshot> { scripts.map(script => script.at(now)) }
+pub fn at(now: Minute) -> List<Snapshot> {
+  claim result.size == scripts.size
+  claim every site, snapshot in result {
+    snapshot.now == now and snapshot.events == scripts[site].events.filter(event => event.at <= now)
+  }
+
+  scripts.map(script => script.at(now))
+}
 
 // One of the season's servers.
 pub data Pick { site: Size, seat: Size }

@@ -1,4 +1,4 @@
-import test_tabs { BrowserTab, css }
+import test_tabs { BrowserTab, css, open_tab }
 import ../calendar { april, march }
 import ../season
 import ./driving { open_at, owl, scrub }
@@ -24,6 +24,11 @@ test "a badge counts down the certificate that it serves, even with a new file o
   expect tab.texts(css(".owl .feathers-expiring .name")) == ["shop-3"]
   scrub(tab, april(17, 22))
   expect tab.texts(css(".owl .feathers-down text")) == ["shop-3", "expired"]
+}
+
+test "a badge counts down between the slider's hours too, to its last minute" {
+  tab = open_tab("/#{april(17, 22) - 1}")
+  expect tab.texts(css(".owl .feathers-expiring text")) == ["shop-3", "1 min"]
 }
 
 test "a badge stands on the old ribbon until its own reload" {

@@ -10,7 +10,10 @@ pub data Event { at: Minute, step: Step, note: Text = "" }
 // All that happens to one site, in the order of time. Events of one minute happen as they're
 // listed.
 pub data Script { host: Text, first_expiry: Minute, servers: List<Text>, events: List<Event> }
-  where every i in 1..events.size { events[i - 1].at <= events[i].at }
+  where every i in 1..events.size { events[i - 1].at <= events[i].at },
+    every event in events {
+      if event.step.seat() is some(seat) { seat < servers.size }
+    }
 
 // A reload that took a server from one certificate to another.
 pub data Move { at: Minute, seat: Size, from: Size, to: Size }

@@ -15,6 +15,13 @@ pub type Step =
   | reloaded(seat: Size)
   | reload_failed(seat: Size)
 
+pub fn Step.seat(self) -> Size? {
+  match self {
+    :copied(seat) | :copy_failed(seat) | :reloaded(seat) | :reload_failed(seat) => seat
+    :attempted | :validation_failed | :issued => none
+  }
+}
+
 // `on_disk` and `serving` are positions in the site's certificates. A server only reads its file
 // when it reloads, so the two can differ for weeks.
 pub data Server { name: Text, on_disk: Size = 0, serving: Size = 0 }

@@ -70,6 +70,10 @@ pub fn pose(snapshot: Snapshot, seat: Size, camera: Camera) -> Pose {
     is_on_ribbon(result.x, snapshot, served, camera)
   }
 
+  // The harm is a hop that looks as if it worked. None gets near a later ribbon than it serves.
+  // The limit on renewals only keeps rounding small.
+  claim if served <= 100 { result.level <= F64(served) + 0.6 }
+
   serving = snapshot.site.servers[seat].serving
   perched = Pose { x: perch_x(snapshot, seat, serving, camera), level: F64(serving) }
   reload = snapshot.events.last_where(

@@ -32,7 +32,9 @@ pub type Snapshot {
   // Its certificates, and what each server holds and serves, are just what its events add up to.
   claim history.explains(@events, @site)
   claim history.explains_moves(@events, @moves)
-  claim every move in @moves { move.seat < @site.servers.size }
+  claim every move in @moves {
+    move.seat < @site.servers.size and move.from < @site.servers[move.seat].serving
+  }
 
 pub fn Script.at(self, now: Minute) -> Snapshot {
   claim result.now == now and result.events == @events.filter(event => event.at <= now)

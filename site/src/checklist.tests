@@ -39,3 +39,20 @@ test "a step that's repeated keeps the time when it first worked" {
   ]
   expect card(steps, 5 * day)[1..] == ["Done. Tue Mar 2, 00:00.", "Done. Wed Mar 3, 00:00."]
 }
+
+fn advice_after(steps: [Step]) -> Text { verdict(pair_with(steps.map(step => (0, step))).at(0), 0) }
+
+// The claim only says which advice is given, by its first or last words.
+test "each piece of advice is right from end to end" {
+  expect advice_after([]) == "There's no new certificate for it to move to yet."
+  expect advice_after([:issued])
+    == "The new file hasn't been sent to it. It needs a copy, and then a reload."
+  expect advice_after([:issued, :copy_failed(0)])
+    == "The new file never arrived. Reloading won't help until it's copied again."
+  expect advice_after([:issued, :copied(0)])
+    == "The new file is on its disk, but the old one is in its memory. It needs a reload."
+  expect advice_after([:issued, :copied(0), :reload_failed(0)])
+    == "It has the new file, but its reload failed, so the old process carried on."
+  expect advice_after([:issued, :copied(0), :reloaded(0)])
+    == "It has reloaded, and is serving the new certificate."
+}

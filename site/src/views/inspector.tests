@@ -79,6 +79,21 @@ test "the card follows its server back through time, and shows nothing of the fu
   expect marks(tab) == ["Not yet", "Not yet", "Not yet"]
 }
 
+test "the card's boxes follow the file and then the reload, and mark just what's old" {
+  tab = inspecting("web-1", 0)
+  moments: List<(Minute, List<Text>)> = [
+    (march(2, 2), ["Current, to Apr 1", "Current, to Apr 1"]),
+    (march(2, 3), ["Old, to Apr 1", "Old, to Apr 1"]),
+    (march(2, 18), ["New, to May 31", "Old, to Apr 1"]),
+    (march(3, 6), ["New, to May 31", "New, to May 31"]),
+  ]
+  for (at, boxes) in moments {
+    scrub(tab, at)
+    expect tab.texts(css(".held dd")) == boxes
+    expect tab.texts(css(".held.is-old dd")) == boxes.filter(box => box.starts_with("Old"))
+  }
+}
+
 test "tapping a server pauses the replay, and a second tap or Close puts its card away" {
   tab = open_at(april(1, 0))
   tab.click("Play")

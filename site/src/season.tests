@@ -8,6 +8,13 @@ test "each site's events are in order, inside the season, and renew it once" {
   }
 }
 
+// Its lane and its cards would go on describing the first renewal, however the second was going.
+test "no site begins a second renewal" {
+  for snapshot in at(end) {
+    expect not snapshot.since_renewal().any(event => event.step is :attempted | :validation_failed)
+  }
+}
+
 test "each site fits the stage, and its first ribbon is out before the season opens" {
   expect scripts.all(script => script.servers.size <= 4 and 0 < script.first_expiry < 89 * day)
 }

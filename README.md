@@ -13,6 +13,18 @@ validation, one has a near miss, one has an outage, and one is left for the audi
 It's written in Stet, needs Node 22.15 or later to build, and has no server. Stet's pages are
 experimental, and this one has only been tried in Chromium.
 
+## Questions for the owner
+
+1. **Should a server read "Up to date" while its renewal is failing?** api-1 and api-2 do, in green,
+   from Mar 7 to Mar 24, since there's nothing newer to serve. They could read "Renewal blocked".
+2. **Should every straggler's card blame a step?** mx-2's blames none from 20:00 to 23:00 on Apr 9,
+   since a reload gets a day's grace after a late copy. In another season, so could the card of a
+   server that's down. The step could read "Due now".
+3. **Should "Finished" wait for the last owl to land?** It comes at the reload, as that owl takes off
+   from the old ribbon. Waiting would put the figures six hours behind the servers.
+4. **Should Space always play or pause?** After a click on a speed, an owl or the chapter switch, it
+   presses that again, as it does on any page. A second key could be kept for playing.
+
 ## Using it
 
 - **Play** the season, which takes about a minute and a half at 1×. To talk over it, turn on
@@ -25,10 +37,10 @@ experimental, and this one has only been tried in Chromium.
 
 ## Its rules
 
-The proofs cover any season, and not just this one. They say nothing of a call that panics, as a
-copy to a server that doesn't exist would. That a season's events are in the order of time is checked
-as the page is built. The proofs stop at the values that the views are given. How those are drawn,
-and how a date is written, are only tested.
+The proofs cover any season, and not just this one. They say nothing of a call that panics. That a
+season's events are in the order of time, and name servers that exist, is checked as the page is
+built. The proofs stop at the values that the views are given. How those are drawn, and how a date is
+written, are only tested.
 
 **A server's time left comes from the certificate that it's serving.** That's proved, of the count in
 minutes and of its rounding. So is that a server is down exactly when that certificate has expired,
@@ -44,31 +56,36 @@ issue, a copy and a reload, in that order.
 six hours after each of its own reloads, failed or not, and is otherwise at that ribbon's level. It's
 also proved that its middle is between the ribbon's ends, once the ribbon is six hours old. That part
 covers up to four servers, a stage of 200 to 10,000 pixels, and dates within nine years of the season.
-The path of a hop, that owls stay in sight and don't overlap, and that a ribbon's end lines up with
-today's line as it expires, are only tested.
+For up to 100 renewals, no hop rises to a later ribbon than its server is serving, which is proved
+too. The rest of a hop's path, that owls stay in sight and don't overlap, and that a ribbon's end
+lines up with today's line as it expires, are only tested.
 
 **A renewal is finished only when its last server has moved.** It's proved to be called finished
 exactly when a new certificate was issued and every server is serving the newest, and to be dated by
 the reload that moved the last one. The four totals are proved. So is that a ribbon isn't written off
-while a server is on it, and that its time to spare, or its outage, is measured when the last one
-left. What a lane says of a renewal that isn't finished is otherwise only tested.
+while a server is on it, that its time to spare, or its outage, is measured when the last one left,
+and that it has neither if nobody served it. While any server is behind, its lane is proved to say
+"Unfinished", and how many have moved. Before an issue, which stage the renewal is at is proved, and
+the words for it are only tested.
 
 **A moment looks the same however it's reached.** All that's shown of the season is worked out afresh
 from one number, the minute. Even the hops and the unrolling run on the season's clock. It's proved
 that a moment holds just the events up to it, and that a jump within the season lands on its minute.
-That the picture matches is only tested, in three ways:
+That the picture matches is only tested, in four ways:
 
 - A page test plays, jumps and rewinds to four moments, and compares the words and where everything is.
+- Another scrolls the log, reaches one moment in six ways, and compares the layout with its link's.
 - Page tests can't see colors, so test/same_look.mjs compares the built page's pixels, on the real
   clock. It tries three moments, on a wide light screen and a narrow dark one, and also fails if
   anything there has a transition or an animation.
 - A test reads the project's style sheets, and fails if any rule has one.
 
 **The card blames the right step.** Each step's mark is proved against the events, and so are its
-words, with the event whose time and note they give. So is the advice at the top, and who counts as a
-straggler. All three steps are done exactly when the server is serving the latest renewal's
-certificate, and no step is blamed unless those before it are done. The two boxes at the card's foot
-are only tested. So is the log, though what it finds that each reload did is proved.
+words, with the event whose time and note they give. So is which advice is at the top, and who counts
+as a straggler. All three steps are done exactly when the server is serving the latest renewal's
+certificate, and no step is blamed unless those before it are done. The advice's full wording and the
+two boxes at the card's foot are only tested. So is the log, though what it finds that each reload
+did is proved.
 
 ## Where the brief was silent
 
@@ -101,7 +118,7 @@ compares pixels, and proofs/ is kept by `stet prove`.
 | player, selection, keyboard | The page's state |
 | app, views/ | What's drawn |
 
-The stage has room for four servers and one renewal in each site.
+The stage has room for four servers and one renewal in each site, and tests hold the season to that.
 
 Of Stet's parts it uses the look, icons, dialog, toasts, tooltips, shortcuts and code_view. It leaves
 out data_table, since the log is a feed of buttons in one fixed order and has no columns, and

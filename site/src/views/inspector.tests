@@ -1,4 +1,4 @@
-import test_tabs { BrowserTab, css }
+import test_tabs { BrowserTab, css, open_tab }
 import ../calendar { Minute, april, march }
 import ./driving { open_at, owl, scrub }
 
@@ -101,4 +101,17 @@ test "tapping a server pauses the replay, and a second tap or Close puts its car
   expect tab.is_visible("Play") and tab.count(css(".inspector")) == 1
   tab.click(each(owl("web-1"), "Close"))
   expect tab.count(css(".inspector")) == 0 and tab.is_focused(owl("web-1"))
+}
+
+test "api's servers are blocked from the first failed validation until the issue, and don't straggle" {
+  (link, words, totals) = each(
+    ("8819/api-1", "30 days left, Up to date", "1 1 0 0"),
+    ("8820/api-1", "30 days left, Renewal blocked", "1 1 0 0"),
+    ("33000/api-1", "13 days left, Renewal blocked", "3 1 2 0"),
+    ("33719/api-2", "12 days left, Renewal blocked", "3 1 2 0"),
+    ("33720/api-2", "12 days left, Waiting its turn", "4 1 2 0"),
+  )
+  tab = open_tab("/#{link}")
+  expect tab.texts(css(".totals dd")).join(" ") == totals
+  expect tab.texts(css(".standing > *")).join(", ") == words
 }

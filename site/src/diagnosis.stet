@@ -107,6 +107,11 @@ pub fn standing(snapshot: Snapshot, seat: Size) -> Standing {
   claim (result == :straggling) == (left >= 7 * day and straggles(snapshot, seat))
   claim (result == :current) == (left >= 7 * day and serving == snapshot.site.certificates.size - 1)
 
+  // The harm is an all-clear for a server that needs someone, whichever step is at fault.
+  claim if result == :current {
+    not history.is_blocked(snapshot.events) and not straggles(snapshot, seat)
+  }
+
   if snapshot.is_down(seat) { return :down }
   if snapshot.minutes_left(seat) < alarm_time { return :expiring }
   if is_straggler(snapshot, seat) { return :straggling }

@@ -25,6 +25,13 @@ pub spec fn serving(events: [Event], seat: Size) -> Int {
   on_disk(events[..reloaded], seat)
 }
 
+// Whether a validation has failed with nothing issued since, however often it's been tried again.
+pub spec fn is_blocked(events: [Event]) -> Bool {
+  any i, event in events {
+    event.step == :validation_failed and every later in events[i..] { later.step != :issued }
+  }
+}
+
 // Whether a copy of the newest certificate to this server has failed.
 pub spec fn has_failed_copy(events: [Event], seat: Size) -> Bool {
   any i, event in events {

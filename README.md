@@ -15,14 +15,12 @@ experimental, and this one has only been tried in Chromium.
 
 ## Questions for the owner
 
-1. **Should a server read "Up to date" while its renewal is failing?** api-1 and api-2 do, in green,
-   from Mar 7 to Mar 24, since there's nothing newer to serve. They could read "Renewal blocked".
-2. **Should every straggler's card blame a step?** mx-2's blames none from 20:00 to 23:00 on Apr 9,
+1. **Should every straggler's card blame a step?** mx-2's blames none from 20:00 to 23:00 on Apr 9,
    since a reload gets a day's grace after a late copy. In another season, so could the card of a
    server that's down. The step could read "Due now".
-3. **Should "Finished" wait for the last owl to land?** It comes at the reload, as that owl takes off
+2. **Should "Finished" wait for the last owl to land?** It comes at the reload, as that owl takes off
    from the old ribbon. Waiting would put the figures six hours behind the servers.
-4. **Should Space always play or pause?** After a click on a speed, an owl or the chapter switch, it
+3. **Should Space always play or pause?** After a click on a speed, an owl or the chapter switch, it
    presses that again, as it does on any page. A second key could be kept for playing.
 
 ## Using it
@@ -80,6 +78,11 @@ That the picture matches is only tested, in four ways:
   anything there has a transition or an animation.
 - A test reads the project's style sheets, and fails if any rule has one.
 
+**No server reads "Up to date" while its site's renewal is blocked.** From a failed validation until
+the next issue, retries included, a server that would have reads "Renewal blocked". "Under a week
+left" and "Down" still come first, and a block doesn't make a straggler. All of that is proved. That
+a card's time left and its label are green only when it's up to date is tested, by test/card_colors.mjs.
+
 **The card blames the right step.** Each step's mark is proved against the events, and so are its
 words, with the event whose time and note they give. So is which advice is at the top, and who counts
 as a straggler. All three steps are done exactly when the server is serving the latest renewal's
@@ -105,8 +108,8 @@ did is proved.
 
 ## The code
 
-It's all in site/src, with each file's tests and styles beside it. test/ has the script that
-compares pixels, and proofs/ is kept by `stet prove`.
+It's all in site/src, with each file's tests and styles beside it. test/ has the scripts that
+look at pixels and colors, and proofs/ is kept by `stet prove`.
 
 | Files | What they hold |
 |-|-|

@@ -11,6 +11,7 @@ pub type Holdup = not_copied | copy_failed | not_reloaded | reload_failed
 
 pub table Standing | label: Str {
   current          | "Up to date"
+  blocked          | "Renewal blocked"
   waiting          | "Waiting its turn"
   straggling       | "Straggling"
   expiring         | "Under a week left"
@@ -105,7 +106,9 @@ pub fn standing(snapshot: Snapshot, seat: Size) -> Standing {
   claim (result == :down) == (left <= 0)
   claim (result == :expiring) == (0 < left < 7 * day)
   claim (result == :straggling) == (left >= 7 * day and straggles(snapshot, seat))
-  claim (result == :current) == (left >= 7 * day and serving == snapshot.site.certificates.size - 1)
+  spec is_settled = left >= 7 * day and serving == snapshot.site.certificates.size - 1
+  claim (result == :blocked) == (is_settled and history.is_blocked(snapshot.events))
+  claim (result == :current) == (is_settled and not history.is_blocked(snapshot.events))
 
   // The harm is an all-clear for a server that needs someone, whichever step is at fault.
   claim if result == :current {
@@ -115,5 +118,9 @@ pub fn standing(snapshot: Snapshot, seat: Size) -> Standing {
   if snapshot.is_down(seat) { return :down }
   if snapshot.minutes_left(seat) < alarm_time { return :expiring }
   if is_straggler(snapshot, seat) { return :straggling }
-  if holdup(snapshot, seat) is none { :current } else { :waiting }
+  if holdup(snapshot, seat) is not none { return :waiting }
+
+  // A retry doesn't lift the block. Only a certificate does.
+  outcome = snapshot.events.last_where(event => event.step is :validation_failed | :issued)
+  if outcome is some(event) and event.step == :validation_failed { :blocked } else { :current }
 }

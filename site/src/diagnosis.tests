@@ -38,3 +38,17 @@ test "copying the same file again doesn't excuse a failed reload, but a newer fi
   expect holdup_after([:issued, :copied(0), :reload_failed(0), :issued, :copied(0)])
     == :not_reloaded
 }
+
+test "a block lasts through a retry, and gives way to the last week and to an outage" {
+  script = pair_with([(1, :attempted), (2, :validation_failed), (3, :attempted)])
+  times = [2 * day - 1, 2 * day, 3 * day, 23 * day, 23 * day + 1, 30 * day]
+  expect times.map(now => standing(script.at(now), 0))
+    == [:current, :blocked, :blocked, :blocked, :expiring, :down]
+  expect not times.any(now => is_straggler(script.at(now), 0))
+}
+
+test "a failure after a renewal blocks just the server that had moved" {
+  script = pair_with([(0, :issued), (0, :copied(0)), (0, :reloaded(0)), (0, :validation_failed)])
+  expect [0, 1].map(seat => standing(script.at(0), seat)) == [:blocked, :waiting]
+  expect [0, 1].map(seat => standing(script.at(2 * day), seat)) == [:blocked, :straggling]
+}

@@ -24,6 +24,13 @@ pub view Guide(on.close) {
       <div class="wide-only"><h3>"Keys"</h3><shortcuts.Sheet commands={keyboard.commands}/></div>
     </div>
     <div>
+      <h3>"On a server's card"</h3>
+      <p>
+        <b>"Renewal blocked "</b>
+        "means that a validation failed, and nothing has been issued since. The server isn't a straggler, since it has nothing to move to, but its days are running out."
+      </p>
+    </div>
+    <div>
       <h3>"Catching a real straggler"</h3>
       <p>
         <b>"On paper "</b>

@@ -1,6 +1,6 @@
-.inspector { --tone: var(--good); padding: 6px 16px 14px; border: 2px solid var(--hue); overflow-y: auto; }
-.is-waiting { --tone: var(--foreground); }
-.is-straggling { --tone: var(--uneasy); }
+.inspector { --tone: var(--foreground); padding: 6px 16px 14px; border: 2px solid var(--hue); overflow-y: auto; }
+.is-current { --tone: var(--good); }
+.is-blocked, .is-straggling { --tone: var(--uneasy); }
 .is-expiring, .is-down { --tone: var(--bad); }
 
 header { display: flex; align-items: center; justify-content: space-between; margin-right: -10px; }

@@ -31,7 +31,7 @@ test "each chapter points to a server that's in the state it describes, with not
 
   expect seen == [
     "web-1: 29 days, Waiting its turn",
-    "api-1: 30 days, Up to date",
+    "api-1: 30 days, Renewal blocked",
     "mx-2: 28 days, Straggling",
     "shop-3: 28 days, Straggling",
     "api-2: 88 days, Up to date",

@@ -1,0 +1,10 @@
+import test_tabs { css, open_tab }
+import ../diagnosis { Standing }
+
+with test_tabs
+
+test "the guide explains the card's words" {
+  tab = open_tab("/")
+  tab.click("Guide")
+  expect tab.has_text(css(".guide"), "{Standing.blocked.label} means that a validation failed")
+}

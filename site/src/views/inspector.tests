@@ -115,3 +115,21 @@ test "api's servers are blocked from the first failed validation until the issue
   expect tab.texts(css(".totals dd")).join(" ") == totals
   expect tab.texts(css(".standing > *")).join(", ") == words
 }
+
+test "mx-2's reload is due from the minute that its file comes, and shop-3's goes straight to missed" {
+  tab = open_tab("/")
+  cards = [
+    ("28679/shop-3", "Done, Done, Not yet"),
+    ("28680/shop-3", "Done, Done, Missed"),
+    ("57359/mx-2", "Done, Failed, Not yet"),
+    ("57360/mx-2", "Done, Done, Due now"),
+    ("57539/mx-2", "Done, Done, Due now"),
+    ("57540/mx-2", "Done, Done, Done"),
+  ]
+  for (link, steps) in cards {
+    tab.visit("/#{link}")
+    expect marks(tab).join(", ") == steps
+  }
+
+  expect tab.texts(css(".site-2 .renewal")) == ["Finished Apr 9"]
+}

@@ -31,6 +31,15 @@ pub fn checks(snapshot: Snapshot, seat: Size) -> List<Check> {
   claim (every check in result { check.mark == :done }) == (0 < newest == held.serving)
   claim every i in 1..3 { result[i].mark == :pending or result[i - 1].mark == :done }
 
+  // Another is a straggler with nothing to fix. Its card marks just the first step that isn't done.
+  claim if diagnosis.straggles(snapshot, seat) {
+    any marked in 0..3 {
+      result[marked].mark is not (:done | :pending)
+        and every i in 0..marked { result[i].mark == :done }
+        and every i in marked + 1..3 { result[i].mark == :pending }
+    }
+  }
+
   [issue_check(snapshot), copy_check(snapshot, seat), reload_check(snapshot, seat)]
 }
 

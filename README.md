@@ -15,12 +15,9 @@ experimental, and this one has only been tried in Chromium.
 
 ## Questions for the owner
 
-1. **Should every straggler's card blame a step?** mx-2's blames none from 20:00 to 23:00 on Apr 9,
-   since a reload gets a day's grace after a late copy. In another season, so could the card of a
-   server that's down. The step could read "Due now".
-2. **Should "Finished" wait for the last owl to land?** It comes at the reload, as that owl takes off
+1. **Should "Finished" wait for the last owl to land?** It comes at the reload, as that owl takes off
    from the old ribbon. Waiting would put the figures six hours behind the servers.
-3. **Should Space always play or pause?** After a click on a speed, an owl or the chapter switch, it
+2. **Should Space always play or pause?** After a click on a speed, an owl or the chapter switch, it
    presses that again, as it does on any page. A second key could be kept for playing.
 
 ## Using it
@@ -89,6 +86,12 @@ as a straggler. All three steps are done exactly when the server is serving the 
 certificate, and no step is blamed unless those before it are done. The advice's full wording and the
 two boxes at the card's foot are only tested. So is the log, though what it finds that each reload
 did is proved.
+
+**Every straggler's card marks exactly one step** "Failed", "Missed" or "Due now", and it's the first
+that isn't done. That's proved, whether or not the server is down. So is that a straggler's reload is
+"Due now" from when it has the new file until that reload is done, has failed or is missed, and that
+a server which is only waiting its turn keeps "Not yet". "Due now" is boxed and has an arrow, where
+"Missed" has a cross. Those signs are only tested.
 
 ## Where the brief was silent
 

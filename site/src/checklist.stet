@@ -11,6 +11,7 @@ const reload_time = day
 pub table Mark | label: Str {
   done         | "Done"
   pending      | "Not yet"
+  due          | "Due now"
   missed       | "Missed"
   failed       | "Failed"
 }
@@ -78,6 +79,7 @@ fn copy_check(snapshot: Snapshot, seat: Size) -> Check {
       and reports(result, failure)
     :missed => result.detail == "No copy was ever attempted."
     :pending => result.detail == ""
+    :due => false
   }
 
   title = "Copy the new file"
@@ -103,6 +105,8 @@ fn reload_check(snapshot: Snapshot, seat: Size) -> Check {
   claim (result.mark == :failed) == (needs_reload and has_failed)
   claim (result.mark == :missed)
     == (needs_reload and not has_failed and is_overdue(snapshot) and has_had_a_day)
+  claim (result.mark == :due)
+    == (needs_reload and not has_failed and is_overdue(snapshot) and not has_had_a_day)
 
   claim match result.mark {
     :done => any i, event in events {
@@ -111,7 +115,7 @@ fn reload_check(snapshot: Snapshot, seat: Size) -> Check {
     }
     :failed => events.last_where(event => event.step == :reload_failed(seat)) is some(failure)
       and reports(result, failure)
-    :missed | :pending => match history.last_told_to_reload(events, seat) {
+    :missed | :due | :pending => match history.last_told_to_reload(events, seat) {
       some(told) if told.step == :reloaded(seat) =>
         result.detail == "{moment_text(told.at)}. It reloaded the old file."
       some(told) => result.detail == "{moment_text(told.at)}. It failed to reload the old file."
@@ -129,14 +133,19 @@ fn reload_check(snapshot: Snapshot, seat: Size) -> Check {
     return reported(title, :failed, failure)
   }
 
+  early_reload = early_reload_text(snapshot, seat)
   delivery = snapshot.since_delivery(seat).first()
   has_waited = delivery is some(copied) and snapshot.now - copied.at >= reload_time
-  if has_waited and diagnosis.is_straggler(snapshot, seat) {
-    detail = early_reload_text(snapshot, seat) else "Nothing has told it to reload."
-    return Check { title, mark: :missed, detail }
+  prove has_waited == (newest > 0 and has_had_a_day)
+  if delivery is none or not diagnosis.is_straggler(snapshot, seat) {
+    return Check { title, mark: :pending, detail: early_reload else "" }
   }
 
-  Check { title, mark: :pending, detail: early_reload_text(snapshot, seat) else "" }
+  if not has_waited {
+    return Check { title, mark: :due, detail: early_reload else "" }
+  }
+
+  Check { title, mark: :missed, detail: early_reload else "Nothing has told it to reload." }
 }
 
 // Describes a server's last reload of this renewal, when it's had none since the new file came.

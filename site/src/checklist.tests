@@ -1,4 +1,6 @@
+import ./calendar { april, hour }
 import ./helpers { pair_with }
+import ./season
 
 // The first server's card, as each step's mark and words.
 fn card(steps: [(Int, Step)], now: Int) -> List<Text> {
@@ -6,11 +8,16 @@ fn card(steps: [(Int, Step)], now: Int) -> List<Text> {
     .map(check => Text("{check.mark.label}. {check.detail}".trim()))
 }
 
-test "a late file's reload is missed after a day, and an earlier reload is still mentioned" {
+test "a late file's reload is due for a day and then missed, and an earlier one is still mentioned" {
   steps: List<(Int, Step)> = [(0, :issued), (1, :reloaded(0)), (9, :copied(0)), (10, :copied(0))]
   expect card(steps, each(9 * day, 10 * day - 1))[2]
-    == "Not yet. Tue Mar 2, 00:00. It reloaded the old file."
+    == "Due now. Tue Mar 2, 00:00. It reloaded the old file."
   expect card(steps, 10 * day)[2] == "Missed. Tue Mar 2, 00:00. It reloaded the old file."
+}
+
+test "a server that's down is due its reload only if it's a straggler" {
+  expect card([(0, :issued), (31, :copied(0))], 31 * day)[2] == "Due now."
+  expect card([(30, :issued), (31, :copied(0))], 31 * day)[2] == "Not yet."
 }
 
 test "a prompt file's reload isn't missed until the rollout should be over" {
@@ -55,4 +62,17 @@ test "each piece of advice is right from end to end" {
     == "It has the new file, but its reload failed, so the old process carried on."
   expect advice_after([:issued, :copied(0), :reloaded(0)])
     == "It has reloaded, and is serving the new certificate."
+}
+
+test "all season, only mx-2 is ever due a reload, for three hours" {
+  var due = List<(Text, Int)>()
+  for now in 0..=season.end by hour {
+    for snapshot in season.at(now) {
+      for seat, server in snapshot.site.servers {
+        if reload_check(snapshot, seat).mark == :due { due.push((server.name, now)) }
+      }
+    }
+  }
+
+  expect due == [20, 21, 22].map(at => (Text("mx-2"), april(9, at)))
 }

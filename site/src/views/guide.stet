@@ -29,6 +29,10 @@ pub view Guide(on.close) {
         <b>"Renewal blocked "</b>
         "means that a validation failed, and nothing has been issued since. The server isn't a straggler, since it has nothing to move to, but its days are running out."
       </p>
+      <p>
+        <b>"Due now "</b>
+        "means that a straggler has just got the new file, and only needs its reload. After a day, that counts as missed."
+      </p>
     </div>
     <div>
       <h3>"Catching a real straggler"</h3>

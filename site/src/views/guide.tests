@@ -1,4 +1,5 @@
 import test_tabs { css, open_tab }
+import ../checklist { Mark }
 import ../diagnosis { Standing }
 
 with test_tabs
@@ -7,4 +8,5 @@ test "the guide explains the card's words" {
   tab = open_tab("/")
   tab.click("Guide")
   expect tab.has_text(css(".guide"), "{Standing.blocked.label} means that a validation failed")
+  expect tab.has_text(css(".guide"), "{Mark.due.label} means that a straggler")
 }

@@ -23,7 +23,10 @@ ol { margin: 0 -8px; padding: 0; list-style: none; }
 .is-pending .mark { border: 2px dotted var(--muted-foreground); }
 .is-missed, .is-failed { background: color-mix(in srgb, var(--alarm) 12%, transparent); color: var(--bad); }
 :is(.is-missed, .is-failed) .mark { background: var(--bad); }
-:is(.is-missed, .is-failed) small { color: var(--foreground); }
+.is-due { outline: 2px solid; outline-offset: -2px; color: var(--uneasy); }
+.is-due em { font-weight: 700; }
+.is-due .mark { border-radius: 4px; background: var(--uneasy); }
+:is(.is-due, .is-missed, .is-failed) small { color: var(--foreground); }
 
 dl { display: grid; grid-template-columns: 1fr 1fr; gap: 6px; margin: 8px -8px -6px; }
 .held { padding: 5px 10px; border-radius: 10px; background: color-mix(in srgb, var(--hue) 22%, transparent); }

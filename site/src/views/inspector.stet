@@ -47,6 +47,7 @@ view CheckRow(check: Check) {
       match check.mark {
         :done => <Icon name={icons.check}/>
         :missed | :failed => <Icon name={icons.x}/>
+        :due => <Icon name={icons.arrow_right}/>
         :pending => {}
       }
     </span>

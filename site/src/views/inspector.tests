@@ -30,9 +30,9 @@ test "mx-2 is held up by its copy, and its useless reloads don't count" {
   expect tab.texts(css(".held dd")) == ["Old, to Apr 10", "Old, to Apr 10"]
 }
 
-test "when mx-2's file arrives, its reload is still to come, and its earlier one isn't denied" {
+test "when mx-2's file arrives, its reload is due, and its earlier one isn't denied" {
   tab = inspecting("mx-2", april(9, 20))
-  expect marks(tab) == ["Done", "Done", "Not yet"]
+  expect marks(tab) == ["Done", "Done", "Due now"]
   expect tab.texts(css(".check small"))[2] == "Sun Apr 4, 10:00. It reloaded the old file."
   expect tab.has_text(css(".verdict"), "It needs a reload.")
   scrub(tab, april(9, 23))
@@ -63,6 +63,14 @@ test "the card's ticks, crosses and colors agree with its words" {
   expect tab.attribute(css(".is-{mark} .mark path"), "d") == cross
   expect tab.attribute(css(".is-done .mark path"), "d") != cross
   expect tab.count(css(".is-pending .mark path")) == 0
+}
+
+test "a step that's due has a sign of its own, so it can be told without color" {
+  tab = inspecting("mx-2", april(9, 21))
+  signs = [".is-due .mark", ".check:first-child .mark", ".inspector header"].map(
+    part => tab.attribute(css("{part} path:first-child"), "d")
+  )
+  expect signs[0] is not none and not signs[1..].has(signs[0])
 }
 
 test "the card follows its server back through time, and shows nothing of the future" {

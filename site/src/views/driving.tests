@@ -1,10 +1,17 @@
 // What the page tests share.
-import test_tabs { BrowserTab, css, open_tab }
+import test_tabs { BoundingBox, BrowserTab, css, open_blank_tab, open_tab }
 import ../calendar { Minute, hour }
 
 pub fn open_at(at: Minute) -> BrowserTab {
   tab = open_tab("/")
   scrub(tab, at)
+  tab
+}
+
+pub fn open_sized(width: Int, height: Int, address: Str) -> BrowserTab {
+  tab = open_blank_tab()
+  tab.resize(width, height)
+  tab.visit(address)
   tab
 }
 
@@ -17,3 +24,10 @@ pub fn hours_shown(tab: BrowserTab) -> Int {
 }
 
 pub fn owl(name: Str) -> Text { css(".owl[data-server={name}]") }
+
+pub fn is_within(inner: BoundingBox, outer: BoundingBox) -> Bool {
+  outer.x <= inner.x
+    and inner.x + inner.width <= outer.x + outer.width
+    and outer.y <= inner.y
+    and inner.y + inner.height <= outer.y + outer.height
+}

@@ -27,6 +27,34 @@ test "on a projector, the outage and all sixteen owls are in sight" {
   expect_in_sight(tab, 1024, 768, ".owl svg", ".transport, .inspector")
 }
 
+// The sizes are on both sides of each place where the layout changes.
+test "any window from 1024 by 720 up shows the whole replay, with no scrolling" {
+  set_time_limit(120s)
+  tab = open_sized(1000, 700, each("/", "/#57420/mx-2", "/#69500/shop-3"))
+  for width in [1024, 1150, 1151, 1183, 1184, 2560] {
+    for height in [720, 750, 751, 841, 995] {
+      tab.resize(width, height)
+      whole = tab.bounding_box(css(".page"))
+      expect whole.y == 0.0 and whole.height <= F64(height)
+      expect not tab.overflows_horizontally(css("html"))
+      expect_in_sight(tab, width, height, ".lane, .owl svg, .narrator", ".transport, .inspector")
+    }
+  }
+}
+
+// An owl's words are a fifth of its width.
+test "no window is fitted by making the owls' words smaller" {
+  tab = open_tab("/")
+  sizes = [
+    (375, 560, 44.6), (667, 375, 47.5), (1024, 720, 47.5), (1024, 768, 47.5), (1183, 720, 47.5),
+    (1280, 720, 43.6), (1440, 900, 52.7), (1920, 1080, 62.0),
+  ]
+  for (width, height, least) in sizes {
+    tab.resize(width, height)
+    expect tab.bounding_boxes(css(".owl svg")).all(drawing => drawing.width >= least)
+  }
+}
+
 test "on a phone, a chosen server, its card and the controls are all in sight together" {
   tab = open_blank_tab()
   tab.add_touch_screen()

@@ -93,6 +93,14 @@ that isn't done. That's proved, whether or not the server is down. So is that a 
 a server which is only waiting its turn keeps "Not yet". "Due now" is boxed and has an arrow, where
 "Missed" has a cross. Those signs are only tested.
 
+## What stays in sight
+
+These are only tested.
+
+- In any window of at least 1024 by 720, all five lanes, every perched or fallen owl, the chapter and
+  the controls are in sight together with no scrolling, with or without a card. The days are squeezed
+  to make room, and the owls aren't: their words are at least 9.5 pixels there.
+
 ## Where the brief was silent
 
 - Certificates last 90 days. Time left is rounded down, and is in hours for the last two days.

@@ -56,6 +56,11 @@ main { display: grid; grid-template: "stage story" auto "stage details" 1fr / mi
   .page { gap: 6px; padding-top: 6px; }
 }
 
+/* On a projector, the stage needs all the width that it can get. */
+@media (1024px <= width <= 1150px) {
+  .page { padding-inline: 8px; }
+}
+
 @media (max-width: 1150px) {
   .masthead button span { display: none; }
 }

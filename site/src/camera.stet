@@ -10,6 +10,9 @@ const least_wide_width = 800.0
 const days_to_last_expiry = 121.0
 const narrow_day_width = 5.6
 
+// A narrow stage's lanes are too tall for a projector, so there the days are squeezed instead.
+const least_projected_width = 640.0
+
 // `origin` is where the season's first minute falls.
 pub data Camera { width: F64, origin: F64, day_width: F64, seat_width: F64, is_narrow: Bool }
 
@@ -19,13 +22,14 @@ pub spec fn is_usual_width(width: F64) -> Bool { 200.0 <= width <= 10_000.0 }
 pub spec fn is_usual_time(at: Minute) -> Bool { -5_000_000 <= at <= 5_000_000 }
 
 pub spec fn Camera.is_usual(self) -> Bool {
-  @origin.abs() <= 100_000.0 and 4.0 <= @day_width <= 100.0 and 20.0 <= @seat_width <= 62.0
+  @origin.abs() <= 100_000.0 and 3.5 <= @day_width <= 100.0 and 20.0 <= @seat_width <= 62.0
+    and (@day_width >= 4.0 or @seat_width <= 50.0)
 }
 
-pub fn Camera.new(width: F64, now: Minute) -> Camera {
+pub fn Camera.new(width: F64, now: Minute, is_projected: Bool = false) -> Camera {
   claim if is_usual_width(width) and is_usual_time(now) { result.is_usual() }
 
-  if width >= least_wide_width {
+  if width >= least_wide_width or (is_projected and width >= least_projected_width) {
     seat_width = (width / 20.0).clamp(usual_seat_width, widest_seat)
     origin = most_seats * seat_width + 16.0
     day_width = (width - origin) / days_to_last_expiry
@@ -51,7 +55,7 @@ pub proof fn spacing(camera: Camera, earlier: Minute, later: Minute) {
   spec gap = camera.x(later) - camera.x(earlier)
   claim gap >= -0.001
   claim if later - earlier <= day { gap <= 101.0 }
-  claim if later - earlier >= 90 * day { gap >= 359.0 }
+  claim if later - earlier >= 90 * day { gap >= 314.0 and (camera.day_width < 4.0 or gap >= 359.0) }
 }
 
 pub fn Camera.time_at(self, x: F64) -> Minute {

@@ -30,13 +30,19 @@ pub fn span(snapshot: Snapshot, certificate: Size, camera: Camera) -> Span {
 
   // By the time that a badge can land on it, it has room for a full row, and reaches today's line.
   claim if is_usual and age >= 6 * hour {
-    result.left + 250.0 <= result.right <= 10_000_000.0
+    result.left + 230.0 <= result.right <= 10_000_000.0
+      and (camera.day_width < 4.0 or result.left + 250.0 <= result.right)
       and camera.x(min(snapshot.now, dates.expires)) - 1.0 <= result.right
   }
 
   Certificate { issued, expires } = snapshot.site.certificates[certificate]
   (left, end) = (camera.x(issued), camera.x(expires))
-  prove if is_usual { end - left >= 359.0 } by { spacing(camera, issued, expires) }
+  prove if is_usual {
+    end - left >= 314.0 and (camera.day_width < 4.0 or end - left >= 359.0)
+  } by {
+    spacing(camera, issued, expires)
+  }
+
   spec line = min(snapshot.now, expires)
   prove if is_usual and age >= 0 {
     camera.x(line) <= end + 0.01 and (age > 12 * hour or camera.x(line) <= left + 102.0)

@@ -62,9 +62,12 @@ test "a straggler closes up to today's line, and is stranded where its ribbon en
 }
 
 test "all season, each perched badge is in sight, on the ribbon it serves, and clear of the others" {
-  width = each(304.0, 374.0, 799.0, 800.0, 1400.0)
+  width = each(304.0, 374.0, 640.0, 799.0, 800.0, 1400.0)
+  is_projected = each(false, true)
   for now in 0..=season.end by 5 * hour {
-    for snapshot in season.at(now) { expect_tidy(snapshot, Camera(width, now)) }
+    for snapshot in season.at(now) {
+      expect_tidy(snapshot, Camera(width, now, is_projected: is_projected))
+    }
   }
 }
 

@@ -2,7 +2,7 @@
   position: absolute;
   bottom: calc(var(--floor) + var(--ribbon-height) - 5px + var(--level) * var(--level-height));
   z-index: 2;
-  max-width: calc(var(--level-height) * 0.95);
+  max-width: var(--owl-width);
   min-height: 0;
   translate: -50%;
   border-radius: 14px;

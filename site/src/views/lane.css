@@ -1,17 +1,19 @@
 .lane {
-  /* The ten ribbons share whatever height the masthead, the ruler and the controls leave. */
-  --level-height: clamp(46px, (100svh - 275px) / 10, 72px);
+  /* The five lanes share whatever height the masthead, the ruler and the controls leave. */
+  --tracks-height: clamp(104px, (100svh - 215px) / 5, 156px);
+  --level-height: calc((var(--tracks-height) - 14px) / 2);
+  --owl-width: max(47.5px, var(--level-height));
   --ribbon-height: 17px;
-  --floor: 6px;
+  --floor: 5px;
   --wash: color-mix(in srgb, var(--hue) 7%, var(--paper));
   position: relative;
   border-top: 1px solid var(--line);
   background: var(--wash);
 }
 .is-failing { --wash: color-mix(in srgb, var(--alarm) 18%, var(--paper)); }
-.tracks { position: relative; height: calc(2 * var(--level-height) + 12px); }
+.tracks { position: relative; height: var(--tracks-height); }
 
-header { position: absolute; top: 9px; left: 14px; }
+header { position: absolute; top: 5px; left: 14px; }
 h2 { margin: 0; color: var(--hue-text); font-size: 15px; font-weight: 700; line-height: 20px; }
 
 .renewal { margin: 0; color: var(--muted-foreground); font-size: 12px; line-height: 18px; }
@@ -41,7 +43,7 @@ dd { margin: 0; font-size: 16px; font-weight: 700; font-variant-numeric: tabular
 }
 
 /* The ribbons slide past on a narrow stage, so the words need a row of their own. */
-.is-narrow { --level-height: 50px; display: grid; grid-template-columns: 1fr auto; padding-top: 6px; }
+.is-narrow { --tracks-height: 112px; --owl-width: 47.5px; display: grid; grid-template-columns: 1fr auto; padding-top: 6px; }
 .is-narrow :is(header, .time-left) { position: static; display: block; padding-inline: 10px; }
 .is-narrow .time-left div { display: flex; align-items: baseline; justify-content: end; gap: 5px; }
 .is-narrow :is(h2, dd) { font-size: 13px; }

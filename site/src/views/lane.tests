@@ -1,6 +1,6 @@
 import test_tabs { css }
 import ../calendar { april, march }
-import ./driving { open_at, scrub }
+import ./driving { open_at, open_sized, scrub }
 
 with test_tabs
 
@@ -54,4 +54,13 @@ test "a cross is drawn at the time of its failure" {
 
 test "only a figure that falls short of its paperwork is marked" {
   expect open_at(march(22, 0)).texts(css(".is-short dd")) == ["19 days", "26 days"]
+}
+
+// Owls are under the names as the season opens, and "down for 59 min" reaches furthest right.
+test "on the smallest projector, nothing runs into a lane's words or figures" {
+  tab = open_sized(1024, 720, "/#{each(0, april(17, 22) + 59)}")
+  words = tab.bounding_boxes(css(".lane header, .time-left"))
+  for part in tab.bounding_boxes(css(".owl, .cloth, .ending")) {
+    expect words.filter(box => box.overlaps(part)) == []
+  }
 }

@@ -6,13 +6,20 @@ import ./lane { Lane }
 import ./ruler { Ruler }
 import ./today { Today }
 
+// From this width up, a window has to show all five lanes at once.
+const projector_width = 1024
+
 pub view Stage() {
   // The window stands in until the stage is measured, so that a phone starts with its own layout.
   var width = F64(Window.size().0)
-  live lens = Camera(@width, player.now)
+  var window_width = Window.size().0
+  live lens = Camera(@width, player.now, is_projected: @window_width >= projector_width)
 
   task follow_width {
-    await page.watch_rect("#stage", box => if box is some(found) { @width = found.width })
+    await page.watch_rect("#stage", box => {
+      if box is some(found) { @width = found.width }
+      @window_width = Window.size().0
+    })
   }
 
   <section class="stage panel" aria-label="Certificates and the servers on them">

@@ -69,6 +69,20 @@ test "on a phone, a chosen server, its card and the controls are all in sight to
   expect not tab.overflows_horizontally(css("html"))
 }
 
+test "on a short phone, shop-3 is clear of its card, whose steps can all be read" {
+  (width, height) = each((375, 560), (667, 375))
+  tab = open_sized(width, height, "/#69500/shop-3")
+  expect_in_sight(tab, width, height, "[data-server=shop-3] svg", ".transport, .inspector")
+
+  card = tab.bounding_box(css(".inspector"))
+  for number in 1..=3 {
+    step = css(".check:nth-child({number})")
+    tab.scroll_by(css(".inspector"), 0.0, tab.bounding_box(step).y - card.y - 10.0)
+    expect is_within(tab.bounding_box(step), card)
+    expect_in_sight(tab, width, height, "[data-server=shop-3] svg", ".transport, .inspector")
+  }
+}
+
 test "the page survives being used at random" {
   set_time_limit(120s)
   open_tab("/").run_random_steps(60)

@@ -1,4 +1,6 @@
 import test_tabs { BoundingBox, BrowserTab, css, open_blank_tab, open_tab }
+import ./calendar { april }
+import ./season
 import ./views/driving { is_within, open_sized, owl }
 
 with test_tabs
@@ -80,6 +82,35 @@ test "on a short phone, shop-3 is clear of its card, whose steps can all be read
     tab.scroll_by(css(".inspector"), 0.0, tab.bounding_box(step).y - card.y - 10.0)
     expect is_within(tab.bounding_box(step), card)
     expect_in_sight(tab, width, height, "[data-server=shop-3] svg", ".transport, .inspector")
+  }
+}
+
+fn expect_owl_and_card(tab: BrowserTab, width: Int, height: Int) {
+  chosen = ".owl[aria-pressed=true] svg"
+  expect_in_sight(tab, width, height, chosen, ".inspector, .transport, .today time")
+  expect_in_sight(tab, width, height, ".inspector", ".transport")
+}
+
+// At this moment there are owls on both levels, and the cards are at their longest.
+test "on any phone, whichever owl a link names is in sight with its card" {
+  set_time_limit(120s)
+  (width, height) = each((375, 560), (667, 375), (320, 740), (812, 375), (844, 390))
+  tab = open_sized(width, height, "/#{april(9, 21)}/cdn-2")
+  expect_owl_and_card(tab, width, height)
+  for name in season.scripts.flat_map(script => script.servers) {
+    tab.visit("/#{april(9, 21)}/{name}")
+    expect_owl_and_card(tab, width, height)
+  }
+}
+
+test "on a short phone, a tap or Show me brings the owl into sight from either direction" {
+  set_time_limit(120s)
+  (width, height) = each((375, 560), (667, 375))
+  tab = open_sized(width, height, "/#69500")
+  for pressed in ["Show me", owl("web-1"), owl("cdn-4"), owl("shop-3"), "Show me"] {
+    tab.click(pressed)
+    expect_owl_and_card(tab, width, height)
+    tab.click("Close")
   }
 }
 

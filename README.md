@@ -100,6 +100,9 @@ These are only tested.
 - In any window of at least 1024 by 720, all five lanes, every perched or fallen owl, the chapter and
   the controls are in sight together with no scrolling, with or without a card. The days are squeezed
   to make room, and the owls aren't: their words are at least 9.5 pixels there.
+- At 900 pixels or narrower, a card floats over the stage. When it opens, by a tap, a link or "Show
+  me", the page scrolls so that its owl is wholly in sight above it, even at 375 by 560 or 667 by 375.
+  A card that doesn't fit scrolls. Turning the phone brings the owl back into sight too.
 
 ## Where the brief was silent
 

@@ -66,8 +66,12 @@ main { display: grid; grid-template: "stage story" auto "stage details" 1fr / mi
 }
 
 @media (max-width: 900px) {
-  :root { --covered-height: min(560px, 70dvh); }
+  /* A card has to fit in this too. What's left is enough for today's flag and one owl. */
+  :root { --covered-height: min(520px, 100dvh - 80px); }
   main { grid-template: "story" "stage" "details" 340px / minmax(0, 1fr); }
+
+  /* With the log and the controls, this lets the last lane scroll clear of the tallest card. */
+  main:has(.is-inspecting) { padding-bottom: 48px; }
 }
 
 @media (max-width: 600px) {

@@ -79,7 +79,10 @@ test "on a short phone, shop-3 is clear of its card, whose steps can all be read
   card = tab.bounding_box(css(".inspector"))
   for number in 1..=3 {
     step = css(".check:nth-child({number})")
-    tab.scroll_by(css(".inspector"), 0.0, tab.bounding_box(step).y - card.y - 10.0)
+    if not is_within(tab.bounding_box(step), card) {
+      tab.scroll_by(css(".inspector"), 0.0, tab.bounding_box(step).y - card.y - 10.0)
+    }
+
     expect is_within(tab.bounding_box(step), card)
     expect_in_sight(tab, width, height, "[data-server=shop-3] svg", ".transport, .inspector")
   }
@@ -112,6 +115,15 @@ test "on a short phone, a tap or Show me brings the owl into sight from either d
     expect_owl_and_card(tab, width, height)
     tab.click("Close")
   }
+}
+
+test "an owl stays in sight as the phone is turned, and as its card is scrolled past the end" {
+  tab = open_sized(375, 560, "/#69500/shop-3")
+  tab.resize(667, 375)
+  expect_owl_and_card(tab, 667, 375)
+  for _ in 0..2 { tab.scroll_by(css(".inspector"), 0.0, 200.0) }
+  expect is_within(tab.bounding_box(css(".inspector dl")), tab.bounding_box(css(".inspector")))
+  expect_owl_and_card(tab, 667, 375)
 }
 
 test "the page survives being used at random" {

@@ -12,7 +12,11 @@ pub fn toggle(pick: Pick) {
 pub fn inspect(pick: Pick) {
   @chosen = pick
   player.pause()
-  Window.scroll_into_view(badge_id(pick))
+  scroll_to_chosen()
+}
+
+pub fn scroll_to_chosen() {
+  if @chosen is some(pick) { Window.scroll_into_view(badge_id(pick)) }
 }
 
 pub fn close() {

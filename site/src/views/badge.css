@@ -6,7 +6,7 @@
   min-height: 0;
   translate: -50%;
   border-radius: 14px;
-  scroll-margin-block: 110px var(--covered-height);
+  scroll-margin-block: min(110px, 100dvh - var(--covered-height) - 44px) var(--covered-height);
   cursor: pointer;
 }
 .owl:hover { background: color-mix(in srgb, var(--hue) 35%, transparent); }

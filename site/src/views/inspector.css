@@ -34,15 +34,22 @@ dl { display: grid; grid-template-columns: 1fr 1fr; gap: 6px; margin: 8px -8px -
 dt { color: inherit; font-size: 11px; font-weight: 400; }
 dd { margin: 0; font-size: 13px; font-weight: 700; }
 
-/* With no room beside the stage, the card floats just above the controls. */
+/* With no room beside the stage, the card floats between its owl's ribbon and the controls. */
 @media (max-width: 900px) {
   .inspector {
     position: fixed;
     inset: auto 8px 128px;
     z-index: 11;
     max-width: 420px;
-    max-height: calc(100dvh - 136px);
+    max-height: calc(var(--covered-height) - 146px);
     margin-left: auto;
     box-shadow: var(--lifted);
+    overscroll-behavior: contain;
   }
+}
+
+/* A phone on its side has width to spare, so the steps go beside the rest. */
+@media (560px <= width <= 900px) and (max-height: 500px) {
+  .inspector { display: grid; grid-template: auto auto 1fr auto / 1fr 1fr; column-gap: 24px; max-width: none; }
+  ol { grid-area: 1 / 2 / -1; }
 }

@@ -2,6 +2,7 @@
 import page
 import ../camera { Camera }
 import ../player
+import ../selection
 import ./lane { Lane }
 import ./ruler { Ruler }
 import ./today { Today }
@@ -20,6 +21,13 @@ pub view Stage() {
       if box is some(found) { @width = found.width }
       @window_width = Window.size().0
     })
+  }
+
+  // The lanes' height depends on the width, and a link opens its card before that's been measured.
+  task follow_chosen {
+    restart on @width
+
+    selection.scroll_to_chosen()
   }
 
   <section class="stage panel" aria-label="Certificates and the servers on them">

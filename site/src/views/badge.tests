@@ -1,7 +1,7 @@
 import test_tabs { BrowserTab, css, open_tab }
 import ../calendar { april, march }
 import ../season
-import ./driving { open_at, owl, scrub }
+import ./driving { open_at, open_sized, owl, scrub }
 
 with test_tabs
 
@@ -60,4 +60,21 @@ test "a hopping badge is drawn between the two ribbons, and alone has its wings 
 
 test "a straggler holds a file only if its copy arrived" {
   expect open_at(april(2, 0)).texts(css(".owl:has(.file) .name")) == ["shop-3", "cdn-2"]
+}
+
+// A fallen owl leans out of its button, so its body and legs are measured too.
+fn expect_nothing_stood_on(tab: BrowserTab) {
+  readable = tab.bounding_boxes(css(".expiry, .cross"))
+  owls = css(".owl:not(.is-airborne), .owl .feathers-down :is(.body, .legs)")
+  for perched in tab.bounding_boxes(owls) {
+    expect readable.filter(box => box.overlaps(perched)) == []
+  }
+}
+
+test "the stragglers don't stand on their dates, or api's owls on its crosses" {
+  (width, height) = each((1280, 720), (1024, 768))
+  tab = open_sized(width, height, each("/#57420", "/#33000"))
+  expect tab.count(css(".cross")) == 3
+  expect tab.is_visible("expires Apr 10") and tab.is_visible("expires Apr 17")
+  expect_nothing_stood_on(tab)
 }

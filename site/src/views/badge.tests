@@ -1,5 +1,5 @@
 import test_tabs { BrowserTab, css, open_tab }
-import ../calendar { april, march }
+import ../calendar { april, hour, march }
 import ../season
 import ./driving { open_at, open_sized, owl, scrub }
 
@@ -77,4 +77,15 @@ test "the stragglers don't stand on their dates, or api's owls on its crosses" {
   expect tab.count(css(".cross")) == 3
   expect tab.is_visible("expires Apr 10") and tab.is_visible("expires Apr 17")
   expect_nothing_stood_on(tab)
+}
+
+// One of these steps falls in the outage.
+test "all season, no perched or fallen owl touches a date or a cross" {
+  set_time_limit(120s)
+  (width, height) = each((1280, 720), (1024, 768), (1440, 900), (375, 560))
+  tab = open_sized(width, height, "/")
+  for now in 0..=season.end by 84 * hour {
+    tab.visit("/#{now}")
+    expect_nothing_stood_on(tab)
+  }
 }

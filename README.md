@@ -103,6 +103,7 @@ These are only tested.
 - At 900 pixels or narrower, a card floats over the stage. When it opens, by a tap, a link or "Show
   me", the page scrolls so that its owl is wholly in sight above it, even at 375 by 560 or 667 by 375.
   A card that doesn't fit scrolls. Turning the phone brings the owl back into sight too.
+- No perched or fallen owl covers any of an expiry date, or of a failed validation's cross.
 
 ## Where the brief was silent
 

@@ -1,6 +1,6 @@
 .owl {
   position: absolute;
-  bottom: calc(var(--floor) + var(--ribbon-height) - 5px + var(--level) * var(--level-height));
+  bottom: calc(var(--perch) + var(--level) * var(--level-height));
   z-index: 2;
   max-width: var(--owl-width);
   min-height: 0;

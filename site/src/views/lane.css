@@ -4,7 +4,10 @@
   --level-height: calc((var(--tracks-height) - 14px) / 2);
   --owl-width: max(47.5px, var(--level-height));
   --ribbon-height: 17px;
-  --floor: 5px;
+  --floor: 3px;
+
+  /* An owl's feet reach two pixels into its ribbon, and stop short of the date. */
+  --perch: calc(var(--floor) + var(--ribbon-height) - 2px);
   --wash: color-mix(in srgb, var(--hue) 7%, var(--paper));
   position: relative;
   border-top: 1px solid var(--line);
@@ -27,9 +30,10 @@ dt { color: var(--muted-foreground); font-size: 11px; font-weight: 400; line-hei
 dd { margin: 0; font-size: 16px; font-weight: 700; font-variant-numeric: tabular-nums; line-height: 19px; }
 .is-short dd { color: var(--bad); }
 
+/* A cross is just over the heads of the owls on the old ribbon, which are less tall than wide. */
 .cross {
   position: absolute;
-  bottom: calc(var(--floor) + var(--level-height));
+  bottom: calc(var(--perch) + var(--owl-width) * 0.95);
   z-index: 2;
   display: grid;
   place-items: center;

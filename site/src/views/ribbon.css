@@ -34,7 +34,7 @@
   background: linear-gradient(to right, #0003, #fff8 40%, #0003), var(--hue);
 }
 
-.expiry { position: absolute; top: 0; padding-right: 13px; color: var(--ink); }
+.expiry { position: absolute; top: 3px; padding-right: 13px; color: var(--ink); line-height: 12px; }
 .is-spent .expiry { color: var(--foreground); font-weight: 400; }
 
 .ending { position: absolute; top: 0; left: 100%; display: flex; gap: 6px; padding-left: 6px; background: var(--wash); color: var(--hue-text); }

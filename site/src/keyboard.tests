@@ -1,4 +1,4 @@
-import test_tabs { css }
+import test_tabs { BrowserTab, css }
 import ./calendar { march }
 import ./views/driving { open_at, owl, today }
 
@@ -41,4 +41,20 @@ test "the guide pauses the replay, and keeps its keys from it" {
   expect tab.is_visible("Forward a day")
   tab.click("Close the guide")
   expect not tab.is_visible("Forward a day") and tab.is_visible("Play") and today(tab) == paused_at
+}
+
+fn is_playing(tab: BrowserTab) -> Bool { tab.texts(css(".play")) == ["Pause"] }
+
+test "K pauses and plays after a click on a speed or an owl" {
+  tab = open_at(0)
+  tab.click("Play")
+  tab.click("2×")
+  tab.press("k")
+  expect not is_playing(tab)
+  tab.press("k")
+  expect is_playing(tab) and tab.texts(css(".segmented [aria-pressed=true]")) == ["2×"]
+  tab.click(owl("mx-2"))
+  expect not is_playing(tab)
+  tab.press("k")
+  expect is_playing(tab) and tab.count(css(".inspector")) == 1
 }

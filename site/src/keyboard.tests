@@ -58,3 +58,40 @@ test "K pauses and plays after a click on a speed or an owl" {
   tab.press("k")
   expect is_playing(tab) and tab.count(css(".inspector")) == 1
 }
+
+test "K plays and pauses from every control that Tab reaches" {
+  set_time_limit(120s)
+  tab = open_at(march(2, 15))
+  tab.click("Show me")
+  tab.focus("Guide")
+  loop {
+    for should_play in [true, false] {
+      tab.press("k")
+      expect is_playing(tab) == should_play
+    }
+
+    if tab.is_focused("4×") { break }
+    tab.press("tab")
+  }
+}
+
+test "K works after a press has disabled or removed the control that had the focus" {
+  tab = open_at(march(2, 15))
+  tab.click(each("Previous chapter", "Show me"))
+  tab.press("p")
+  expect tab.is_disabled("Previous chapter") and not tab.is_visible("Show me")
+  tab.press("k")
+  expect is_playing(tab)
+}
+
+test "holding K counts once" {
+  tab = open_at(0)
+  tab.key_down("k")
+  for _ in 0..3 {
+    tab.key_repeat("k")
+    expect is_playing(tab)
+  }
+
+  tab.key_up("k")
+  expect is_playing(tab)
+}

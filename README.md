@@ -17,13 +17,13 @@ experimental, and this one has only been tried in Chromium.
 
 1. **Should "Finished" wait for the last owl to land?** It comes at the reload, as that owl takes off
    from the old ribbon. Waiting would put the figures six hours behind the servers.
-2. **Should Space always play or pause?** After a click on a speed, an owl or the chapter switch, it
-   presses that again, as it does on any page. A second key could be kept for playing.
 
 ## Using it
 
 - **Play** the season, which takes about a minute and a half at 1×. To talk over it, turn on
   **Pause at each chapter**.
+- **K** plays or pauses whichever control has the focus, unless the Guide is open. Holding it counts
+  once. Space does the same, except that it presses a button or a switch that has the focus.
 - **Scrub** with the slider, or drag today's flag. Step by event or by chapter, or press a line of
   the log to go back to it. Each of these pauses the replay.
 - **Tap an owl** to pause and see which step it missed, what's on its disk and what its visitors get.

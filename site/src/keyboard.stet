@@ -16,6 +16,7 @@ pub type Action =
 
 pub const commands: List<Command<Action>> = [
   Command { id: :toggle, label: "Play or pause", keys: "space" },
+  Command { id: :toggle, label: "Play or pause from any control", keys: "k" },
   Command { id: :shift(-day), label: "Back a day", keys: "left" },
   Command { id: :shift(day), label: "Forward a day", keys: "right" },
   Command { id: :shift(-hour), label: "Back an hour", keys: "shift+left" },

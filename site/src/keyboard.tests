@@ -95,3 +95,15 @@ test "holding K counts once" {
   tab.key_up("k")
   expect is_playing(tab)
 }
+
+test "the guide lists K, which does nothing until the guide is closed" {
+  tab = open_at(0)
+  tab.click("Guide")
+  expect tab.is_visible("Play or pause from any control") and tab.texts(css("kbd")).has("K")
+  if each(false, true) { tab.click(css(".guide h2")) }
+  tab.press("k")
+  tab.click("Close the guide")
+  expect not is_playing(tab)
+  tab.press("k")
+  expect is_playing(tab)
+}

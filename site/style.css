@@ -57,7 +57,7 @@ main { display: grid; grid-template: "stage story" auto "stage details" 1fr / mi
 }
 
 /* On a projector, the stage needs all the width that it can get. */
-@media (1024px <= width <= 1150px) {
+@media (1024px <= width < 1184px) {
   .page { padding-inline: 8px; }
 }
 

@@ -13,11 +13,6 @@ validation, one has a near miss, one has an outage, and one is left for the audi
 It's written in Stet, needs Node 22.15 or later to build, and has no server. Stet's pages are
 experimental, and this one has only been tried in Chromium.
 
-## Questions for the owner
-
-1. **Should "Finished" wait for the last owl to land?** It comes at the reload, as that owl takes off
-   from the old ribbon. Waiting would put the figures six hours behind the servers.
-
 ## Using it
 
 - **Play** the season, which takes about a minute and a half at 1×. To talk over it, turn on
@@ -28,7 +23,8 @@ experimental, and this one has only been tried in Chromium.
   the log to go back to it. Each of these pauses the replay.
 - **Tap an owl** to pause and see which step it missed, what's on its disk and what its visitors get.
 - **Link to this moment** copies an address that opens at the same minute and server.
-- **Guide** has the legend, the keys, and two `openssl` commands for catching a real straggler.
+- **Guide** has the legend, the keys, what a card's words mean, and two `openssl` commands for catching
+  a real straggler.
 
 ## Its rules
 
@@ -61,7 +57,8 @@ the reload that moved the last one. The four totals are proved. So is that a rib
 while a server is on it, that its time to spare, or its outage, is measured when the last one left,
 and that it has neither if nobody served it. While any server is behind, its lane is proved to say
 "Unfinished", and how many have moved. Before an issue, which stage the renewal is at is proved, and
-the words for it are only tested.
+the words for it are only tested. "Finished" comes at the last server's reload, and doesn't wait for
+its owl to land.
 
 **A moment looks the same however it's reached.** All that's shown of the season is worked out afresh
 from one number, the minute. Even the hops and the unrolling run on the season's clock. It's proved
@@ -76,9 +73,10 @@ That the picture matches is only tested, in four ways:
 - A test reads the project's style sheets, and fails if any rule has one.
 
 **No server reads "Up to date" while its site's renewal is blocked.** From a failed validation until
-the next issue, retries included, a server that would have reads "Renewal blocked". "Under a week
-left" and "Down" still come first, and a block doesn't make a straggler. All of that is proved. That
-a card's time left and its label are green only when it's up to date is tested, by test/card_colors.mjs.
+the next issue, retries included, "Renewal blocked" takes the place of those words. "Under a week
+left" and "Down" still come first, and a block doesn't make a straggler. Which of these a server gets
+is proved. Their spelling is only tested, and so is that a card's time left and its label are green
+just when it's up to date.
 
 **The card blames the right step.** Each step's mark is proved against the events, and so are its
 words, with the event whose time and note they give. So is which advice is at the top, and who counts
@@ -91,7 +89,7 @@ did is proved.
 that isn't done. That's proved, whether or not the server is down. So is that a straggler's reload is
 "Due now" from when it has the new file until that reload is done, has failed or is missed, and that
 a server which is only waiting its turn keeps "Not yet". "Due now" is boxed and has an arrow, where
-"Missed" has a cross. Those signs are only tested.
+"Missed" has a cross. The arrow and the cross are only tested.
 
 ## What stays in sight
 
@@ -118,8 +116,9 @@ These are only tested.
   motion is over.
 - 1× is 18 hours a second. From a server's last day until it has landed, that drops to a third.
 - The log scrolls back to its latest line at each new event, each pause or jump, and when a card opens
-  or closes. The page and the card stay where they've been scrolled to.
-- A narrow screen keeps today in the middle, and slides the ribbons past it.
+  or closes. As the time changes, the page and the card stay where they've been scrolled to.
+- In a window narrower than 1024 pixels, a stage under 800 keeps today in the middle, and slides the
+  ribbons past it.
 
 ## The code
 

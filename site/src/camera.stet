@@ -22,7 +22,9 @@ pub spec fn is_usual_width(width: F64) -> Bool { 200.0 <= width <= 10_000.0 }
 pub spec fn is_usual_time(at: Minute) -> Bool { -5_000_000 <= at <= 5_000_000 }
 
 pub spec fn Camera.is_usual(self) -> Bool {
-  @origin.abs() <= 100_000.0 and 3.5 <= @day_width <= 100.0 and 20.0 <= @seat_width <= 62.0
+  @origin.abs() <= 100_000.0
+    and 3.5 <= @day_width <= 100.0
+    and 20.0 <= @seat_width <= 62.0
     and (@day_width >= 4.0 or @seat_width <= 50.0)
 }
 

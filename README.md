@@ -1,6 +1,6 @@
 # Renewed and Actually Served
 
-A replay of eight made-up weeks of certificate renewals, for showing new teammates how a site can go
+A replay of two made-up months of certificate renewals, for showing new teammates how a site can go
 down a month after it was renewed. Each certificate is a ribbon, and each server is an owl perched on
 the one that it's really serving. Of the five sites, one goes by the book, one keeps failing
 validation, one has a near miss, one has an outage, and one is left for the audience to solve.
@@ -16,15 +16,42 @@ experimental, and this one has only been tried in Chromium.
 ## Using it
 
 - **Play** the season, which takes about a minute and a half at 1×. To talk over it, turn on
-  **Pause at each chapter**.
+  **Pause at each chapter**. Playing always pauses on reaching "Your turn".
 - **K** plays or pauses whichever control has the focus, unless the Guide is open. Holding it counts
   once. Space does the same, except that it presses a button or a switch that has the focus.
 - **Scrub** with the slider, or drag today's flag. Step by event or by chapter, or press a line of
   the log to go back to it. Each of these pauses the replay.
 - **Tap an owl** to pause and see which step it missed, what's on its disk and what its visitors get.
-- **Link to this moment** copies an address that opens at the same minute and server.
-- **Guide** has the legend, the keys, what a card's words mean, and two `openssl` commands for catching
-  a real straggler.
+- **Try a fix** with the buttons on its card, and see what that changed under **Your tries**.
+- **Link to this moment** copies an address that opens at the same minute and server, with the same
+  tries.
+- **Guide** has the legend, the keys, what a card's words mean, how tries work, and two `openssl`
+  commands for catching a real straggler.
+
+## Trying your own fixes
+
+**Tries.** "Copy now" and "Reload now" each pause the replay, and add a try at the minute showing. A
+try is an event like any other, and the log marks it as yours. After a reload, the replay runs on for
+the hop's six hours and pauses. The season's own events all still happen. Within a minute they come
+first, and then your tries in the order made. A try with nothing to do is harmless.
+
+**Causes.** From one of the season's failed copies or reloads, that step fails for you too on that
+server, for the same reason, until the season's own success at it. Meanwhile the card offers "Fix the
+cause", which ends that, but copies and reloads nothing. An outcome always follows from what came
+before, so adding or removing an earlier try can change a later one's.
+
+**Your tries** lists them all by time, including those still ahead, and removes any one or all. The
+limit is 20, and another is refused with a message. For each site that you've touched, it compares
+the renewal's status and the time down so far, with your tries and without.
+
+**Thursday.** The season ends on May 1 at 00:00, so cdn-4 goes down unless you save it. The last
+chapter, at its expiry, says whether it was saved, is down, or went down and came back. From your
+earliest try's minute on, the other chapters are marked "In the original season".
+
+**Links** carry the tries in the list's order, as in `#81000/cdn-4/80640.copy.cdn-4,80640.reload.cdn-4`.
+The steps are `copy`, `reload` and `fix`, and the middle part is empty if no card is open. Opening a
+link replaces your tries with its own. If it has over 20, or any that's unreadable, outside the season
+or for an unknown server, it opens with none and says so.
 
 ## Its rules
 

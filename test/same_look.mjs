@@ -12,7 +12,7 @@ const screens = [{ width: 1440, height: 1000, scheme: "light" }, { width: 390, h
 // before each: an owl turns yellow, then a lane turns red, and then it recovers and a ribbon fades.
 const hours = { "Sat Mar 20, 22:00": 478, "Sat Apr 17, 22:00": 1150, "Mon Apr 19, 15:00": 1191 }
 const hoursPlayed = 7
-const lastHour = 1344
+const lastHour = 1464
 
 // The functions from here to `look` run in the page.
 async function pauseAtChapters() {

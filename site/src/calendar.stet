@@ -23,6 +23,8 @@ pub fn april(day_of_month: Int, hour_of_day: Int) -> Minute {
   march(31 + day_of_month, hour_of_day)
 }
 
+pub fn may(day_of_month: Int, hour_of_day: Int) -> Minute { april(30 + day_of_month, hour_of_day) }
+
 pub fn date_of(at: Minute) -> time.Date {
   opening_day.plus_days(at.floor_div(day)) else panic("the time is centuries from the season")
 }

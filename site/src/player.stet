@@ -23,7 +23,9 @@ pub fn next_event() { seek(journal.next_stop(@now)) }
 
 pub fn previous_event() { seek(journal.previous_stop(@now)) }
 
-pub fn next_chapter() { seek(story.next_start(@now)) }
+pub fn next_chapter() {
+  if not story.is_last_chapter(@now) { seek(story.next_start(@now)) }
+}
 
 pub fn previous_chapter() { seek(story.previous_start(@now)) }
 
@@ -50,6 +52,6 @@ task play {
     minutes_due += seconds * F64(pace.minutes_a_second(@speed, @now))
     minutes = minutes_due.floor().to_int_clamped(0, season.end)
     minutes_due -= F64(minutes)
-    @head.advance(minutes, if @pauses_at_chapters { story.next_start(@now) } else { season.end })
+    @head.advance(minutes, story.next_pause(@now, @pauses_at_chapters))
   }
 }

@@ -1,10 +1,10 @@
-// The invented season: eight weeks at a company that sells jam. Each site's renewal job first
+// The invented season: two months at a company that sells jam. Each site's renewal job first
 // runs 30 days before its certificate expires, and each site has a different lesson.
-import ./calendar { Minute, april, march }
+import ./calendar { Minute, april, march, may }
 import ./replay { Event, Script, Snapshot }
 import ./sites { Step }
 
-pub const end = april(26, 0)
+pub const end = may(1, 0)
 
 pub const scripts: List<Script> = [
   by_the_book(), failed_validations(), near_miss(), outage(), loose_end(),

@@ -25,8 +25,9 @@ test "the season has two safe renewals, a near miss, an outage and a loose end" 
     :retired(11 * day + 9 * hour),
     :retired(6 * hour),
     :failed(35 * hour),
-    :in_date,
+    :failing(45 * hour),
   ]
+  expect loose_end().at(april(26, 0)).fate(0) == :in_date
 }
 
 test "the shop goes down 30 days after it was renewed, with 60 left on paper" {

@@ -1,5 +1,7 @@
 // The narration. A chapter stays up until the next one, so it only says what stays true that long.
 import ./calendar { Minute, april, march }
+import ./history
+import ./replay { Snapshot }
 import ./season { Pick }
 
 pub type Tone = calm | uneasy | bad
@@ -11,6 +13,19 @@ pub data Chapter {
   text: Text,
   tone: Tone = :calm,
   subject: Pick? = none,
+}
+
+pub const your_turn = april(26, 0)
+
+// The server that's left for the audience to save.
+const loose_end = season.find("cdn-4") else panic("the season has no cdn-4")
+
+// Its words depend on what they did, so `chapter_at` fills them in.
+const thursday = Chapter {
+  at: season.scripts[loose_end.site].first_expiry,
+  title: "Thursday",
+  text: "",
+  subject: loose_end,
 }
 
 pub const chapters: List<Chapter> = [
@@ -93,19 +108,78 @@ pub const chapters: List<Chapter> = [
     subject: season.find("shop-3"),
   },
   Chapter {
-    at: season.end,
+    at: your_turn,
     title: "Your turn",
     text: "Five renewals were issued, and four are finished. One server will go down on Thursday. "
       + "Which is it, and would a reload be enough to save it?",
-    subject: season.find("cdn-4"),
+    subject: loose_end,
   },
+  thursday,
 ]
+
+// The chapter that's up at the moment of these snapshots.
+pub fn chapter_at(snapshots: [Snapshot]) -> Chapter {
+  cdn = snapshots[loose_end.site]
+  if not is_last_chapter(cdn.now) { return chapters[index_at(cdn.now)] }
+
+  match ending(cdn, loose_end.seat) {
+    :saved => Chapter {
+      ..thursday,
+      title: "Thursday: saved",
+      text: "cdn-4 was saved. It got the new file and then a reload in time, so when the old "
+        + "certificate ran out, nobody was serving it.",
+    }
+    :down => Chapter {
+      ..thursday,
+      title: "Thursday: down",
+      text: "cdn-4 is down. It's still serving the old certificate, which has run out. Only a "
+        + "reload with the new file on its disk will bring it back.",
+      tone: :bad,
+    }
+    :came_back => Chapter {
+      ..thursday,
+      title: "Thursday: down and back",
+      text: "cdn-4 went down and came back. Its visitors got a security warning from when the old "
+        + "certificate ran out until it reloaded with the new file.",
+      tone: :uneasy,
+    }
+  }
+}
+
+type Ending = saved | down | came_back
+
+// What has become of a server, once its first certificate has expired.
+fn ending(snapshot: Snapshot, seat: Size) -> Ending {
+  spec events = snapshot.events
+  spec expiry = snapshot.site.certificates[0].expires
+  spec is_up = snapshot.now < snapshot.site.certificates[history.serving(events, seat)].expires
+  claim (result == :down) == not is_up
+  claim (result == :saved)
+    == (is_up and any i, event in events {
+      event.at <= expiry and history.serving(events[..i + 1], seat) > 0
+    })
+
+  if snapshot.is_down(seat) { return :down }
+  expires = snapshot.site.certificates[0].expires
+  was_in_time = snapshot.moves.any(move => move.seat == seat and move.at <= expires)
+  if was_in_time { :saved } else { :came_back }
+}
 
 // The position of the latest chapter to have begun.
 pub fn index_at(now: Minute) -> Int { chapters.count(chapter => chapter.at <= now) - 1 }
 
+pub fn is_last_chapter(now: Minute) -> Bool { now >= thursday.at }
+
 pub fn next_start(now: Minute) -> Minute {
   chapters.first_where(chapter => chapter.at > now)?.at else season.end
+}
+
+// Where playing from `now` pauses by itself.
+pub fn next_pause(now: Minute, pauses_at_chapters: Bool) -> Minute {
+  claim if now < your_turn { now < result <= your_turn }
+
+  if pauses_at_chapters { return next_start(now) }
+  if now < your_turn { your_turn } else { season.end }
 }
 
 pub fn previous_start(now: Minute) -> Minute {

@@ -30,6 +30,11 @@ dt { color: var(--muted-foreground); font-size: 11px; font-weight: 400; line-hei
 dd { margin: 0; font-size: 16px; font-weight: 700; font-variant-numeric: tabular-nums; line-height: 19px; }
 .is-short dd { color: var(--bad); }
 
+/* On a projector, the figures make way for the words at the end of cdn's old ribbon. */
+@media (1024px <= width < 1184px) {
+  .time-left { right: 8px; gap: 10px; }
+}
+
 /* A cross is just over the heads of the owls on the old ribbon, which are less tall than wide. */
 .cross {
   position: absolute;

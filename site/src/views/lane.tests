@@ -1,5 +1,5 @@
 import test_tabs { css }
-import ../calendar { april, march }
+import ../calendar { april, march, may }
 import ./driving { open_at, open_sized, scrub }
 
 with test_tabs
@@ -58,7 +58,7 @@ test "only a figure that falls short of its paperwork is marked" {
 
 // Owls are under the names as the season opens, and "down for 59 min" reaches furthest right.
 test "on the smallest projector, nothing runs into a lane's words or figures" {
-  tab = open_sized(1024, 720, "/#{each(0, april(17, 22) + 59)}")
+  tab = open_sized(1024, 720, "/#{each(0, april(17, 22) + 59, april(29, 3) + 59, may(1, 0))}")
   words = tab.bounding_boxes(css(".lane header, .time-left"))
   for part in tab.bounding_boxes(css(".owl, .cloth, .ending")) {
     expect words.filter(box => box.overlaps(part)) == []

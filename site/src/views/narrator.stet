@@ -1,13 +1,12 @@
 // The current chapter of the story.
 import icons { Icon }
 import ../player
-import ../season
 import ../selection
 import ../story
 
 pub view Narrator() {
   index = story.index_at(player.now)
-  chapter = story.chapters[index]
+  chapter = story.chapter_at(player.snapshots)
 
   <section class="narrator panel is-{chapter.tone.name}" aria-label="Story">
     <header>
@@ -23,7 +22,7 @@ pub view Narrator() {
       <button
         class="ghost icon small"
         aria-label="Next chapter"
-        disabled={player.now == season.end}
+        disabled={story.is_last_chapter(player.now)}
         on.click={player.next_chapter()}
       >
         <Icon name={icons.chevron_right}/>

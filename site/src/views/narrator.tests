@@ -1,4 +1,4 @@
-import test_tabs { BrowserTab, css, wait }
+import test_tabs { BrowserTab, css, open_tab, wait }
 import ../calendar { april, march }
 import ./driving { open_at, scrub, today }
 
@@ -41,6 +41,7 @@ test "each chapter points to a server that's in the state it describes, with not
     "shop-3: expired, Down",
     "shop-3: 58 days, Up to date",
     "cdn-4: 3 days, Under a week left",
+    "cdn-4: expired, Down",
   ]
 }
 
@@ -58,4 +59,12 @@ test "playing runs through a chapter, unless it's been asked to pause there" {
     wait(10s)
     expect today(tab) == start
   }
+}
+
+test "left alone, cdn-4 goes down on Thursday, and a thirteenth chapter says so" {
+  tab = open_tab("/#85139")
+  expect title(tab) == "Your turn" and tab.texts(css(".totals dd"))[3] == "0"
+  tab.visit("/#85140")
+  expect tab.is_visible("Chapter 13 of 13") and tab.texts(css(".totals dd"))[3] == "1"
+  expect tab.has_text(css(".narrator.is-bad p"), "cdn-4 is down.")
 }

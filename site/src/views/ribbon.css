@@ -37,6 +37,20 @@
 .expiry { position: absolute; top: 3px; padding-right: 13px; color: var(--ink); line-height: 12px; }
 .is-spent .expiry { color: var(--foreground); font-weight: 400; }
 
-.ending { position: absolute; top: 0; left: 100%; display: flex; gap: 6px; padding-left: 6px; background: var(--wash); color: var(--hue-text); }
+.ending {
+  position: absolute;
+  bottom: 0;
+  left: 100%;
+  display: flex;
+  align-items: center;
+  gap: 6px;
+  width: max-content;
+  min-height: 100%;
+  padding-left: 6px;
+  background: var(--wash);
+  color: var(--hue-text);
+  line-height: 13px;
+  white-space: normal;
+}
 .ending.is-outage { padding: 0; color: var(--bad); }
-.gap { background: repeating-linear-gradient(135deg, var(--alarm) 0 3px, var(--ink) 3px 5px); }
+.gap { flex: none; align-self: end; height: var(--ribbon-height); background: repeating-linear-gradient(135deg, var(--alarm) 0 3px, var(--ink) 3px 5px); }

@@ -4,11 +4,15 @@ import ../camera { Camera }
 import ../layout
 import ../replay { Fate, Snapshot }
 
+// A wide lane has its two figures at the right, in line with the old ribbon.
+const figures_width = 160.0
+
 pub view Ribbon(snapshot: Snapshot, certificate: Size, camera: Camera) {
   span = layout.span(snapshot, certificate, camera)
   expires = snapshot.site.certificates[certificate].expires
   fate = snapshot.fate(certificate)
   overhang = max(0.0, span.right - camera.width)
+  room = if camera.is_narrow { camera.width } else { camera.width - figures_width - span.right }
 
   <div
     class="ribbon"
@@ -25,18 +29,20 @@ pub view Ribbon(snapshot: Snapshot, certificate: Size, camera: Camera) {
         "{if expires <= snapshot.now { "expired" } else { "expires" }} {date_text(expires)}"
         if overhang > 0.0 { " →" }
       </span>
-      <Ending fate={fate} camera={camera}/>
+      <Ending fate={fate} camera={camera} room={room}/>
     }
   </div>
 }
 
-// What's written past a ribbon's end. An outage is drawn to scale.
-view Ending(fate: Fate, camera: Camera) {
+// What's written past a ribbon's end, on two lines if it's short of room. An outage is to scale.
+view Ending(fate: Fate, camera: Camera, room: F64) {
   match fate {
     :unserved | :in_date => {}
-    :retired(minutes) => <span class="ending">"{span_text(minutes)} to spare"</span>
+    :retired(minutes) => {
+      <span class="ending" style.max-width="{room}px">"{span_text(minutes)} to spare"</span>
+    }
     :failing(minutes) | :failed(minutes) => {
-      <span class="ending is-outage">
+      <span class="ending is-outage" style.max-width="{room}px">
         <span class="gap" style.width="{camera.x(minutes) - camera.x(0)}px"></span>
         if minutes == 0 { "just went down" } else { "down for {span_text(minutes)}" }
       </span>

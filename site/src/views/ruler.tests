@@ -20,7 +20,7 @@ test "today's line follows a drag along the ruler, as far as the season goes" {
   tab.point_at(css(".ruler"), 900.0, 40.0)
   tab.pointer_up()
   tab.point_at(css(".ruler"), 300.0, 40.0)
-  expect today(tab) == "Mon Apr 26, 00:00"
+  expect today(tab) == "Sat May 1, 00:00"
 }
 
 test "a finger picks up the flag or its line without a jump, and a panning stage doesn't run away" {

@@ -46,11 +46,22 @@ test "scrubbing takes over from playing" {
   expect today(tab) == "Sat Mar 20, 05:00" and tab.is_visible("Play")
 }
 
-test "the replay stops at the end, and can start again" {
+test "playing always pauses at Your turn, and can go on from there" {
   tab = open_at(april(25, 12))
+  tab.click(each("1×", "4×"))
+  if each(false, true) { tab.click("Pause at each chapter") }
   play(tab)
   wait(2s)
-  expect today(tab) == "Mon Apr 26, 00:00"
+  expect today(tab) == "Mon Apr 26, 00:00" and tab.texts(css(".narrator h2")) == ["Your turn"]
+  play(tab)
+  expect hours_shown(tab) > 1344 and tab.is_visible("Pause")
+}
+
+test "the replay stops at the end, and can start again" {
+  tab = open_at(april(30, 12))
+  play(tab)
+  wait(2s)
+  expect today(tab) == "Sat May 1, 00:00"
   tab.click("Replay")
   expect hours_shown(tab) < 24 and tab.is_visible("Pause")
 }

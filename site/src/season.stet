@@ -22,6 +22,12 @@ pub fn at(now: Minute) -> List<Snapshot> {
 // One of the season's servers.
 pub data Pick { site: Size, seat: Size }
 
+pub fn has(pick: Pick) -> Bool {
+  pick.site < scripts.size and pick.seat < scripts[pick.site].servers.size
+}
+
+pub fn Pick.name(self) -> Text { scripts[@site].servers[@seat] }
+
 pub fn find(name: Str) -> Pick? {
   for site, script in scripts {
     if script.servers.find(name) is some(seat) { return Pick { site, seat } }

@@ -2,7 +2,7 @@
 // state, whereas these look back and keep none. Don't make either call the other.
 import ./calendar { Minute, day }
 import ./replay { Event, Move }
-import ./sites { Site }
+import ./sites { Site, Step }
 
 pub spec fn is_in_order(events: [Event]) -> Bool {
   every later in 0..events.size {
@@ -44,6 +44,23 @@ pub spec fn has_failed_reload(events: [Event], seat: Size) -> Bool {
   any i, event in events {
     event.step == :reload_failed(seat) and on_disk(events[..i], seat) == newest(events)
   }
+}
+
+// Whether a step has failed in the season, and since then has neither worked there nor been fixed.
+pub spec fn has_cause(events: [Event], seat: Size, failure: Step, success: Step) -> Bool {
+  any i, event in events {
+    event.step == failure and event.try_number is none and every later in events[i..] {
+      later.step != :fixed(seat) and not (later.step == success and later.try_number is none)
+    }
+  }
+}
+
+pub spec fn copies_fail(events: [Event], seat: Size) -> Bool {
+  has_cause(events, seat, :copy_failed(seat), :copied(seat))
+}
+
+pub spec fn reloads_fail(events: [Event], seat: Size) -> Bool {
+  has_cause(events, seat, :reload_failed(seat), :reloaded(seat))
 }
 
 // This server's last reload, whether or not it worked, if that came after the latest renewal.

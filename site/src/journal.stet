@@ -1,5 +1,6 @@
 // The events of all the sites as one log, and the moments to stop at when stepping through it.
 import ./calendar { Minute, date_text }
+import ./causes
 import ./history
 import ./layout { hop_time, unroll_time }
 import ./replay { Event, Snapshot }
@@ -50,6 +51,9 @@ fn describe(snapshot: Snapshot, number: Size) -> Text {
       :nothing_new => "{servers[seat].name} reloaded, with nothing new"
     }
     :reload_failed(seat) => "{servers[seat].name} failed to reload"
+    :fixed(seat) if causes.needs_fix(snapshot.events[..number], seat) =>
+      "Cause fixed on {servers[seat].name}"
+    :fixed(seat) => "Nothing to fix on {servers[seat].name}"
   }
 }
 
@@ -57,7 +61,7 @@ fn is_trouble(snapshot: Snapshot, number: Size) -> Bool {
   match snapshot.events[number].step {
     :validation_failed | :copy_failed(_) | :reload_failed(_) => true
     :reloaded(seat) => reload_outcome(snapshot.events[..number], seat) == :old_file
-    :attempted | :issued | :copied(_) => false
+    :attempted | :issued | :copied(_) | :fixed(_) => false
   }
 }
 

@@ -4,8 +4,9 @@ import ./calendar { Minute }
 import ./history
 import ./sites { Site, Step }
 
-// `note` tells the story behind the step, if it has one.
-pub data Event { at: Minute, step: Step, note: Text = "" }
+// `note` tells the story behind the step, if it has one. An event that came of a try has that try's
+// position in the list, and the season's own have none.
+pub data Event { at: Minute, step: Step, note: Text = "", try_number: Size? = none }
 
 // All that happens to one site, in the order of time. Events of one minute happen as they're
 // listed.

@@ -14,10 +14,12 @@ pub type Step =
   | copy_failed(seat: Size)
   | reloaded(seat: Size)
   | reload_failed(seat: Size)
+  | fixed(seat: Size)
 
 pub fn Step.seat(self) -> Size? {
   match self {
-    :copied(seat) | :copy_failed(seat) | :reloaded(seat) | :reload_failed(seat) => seat
+    :copied(seat) | :copy_failed(seat) | :reloaded(seat) | :reload_failed(seat) | :fixed(seat) =>
+      seat
     :attempted | :validation_failed | :issued => none
   }
 }
@@ -69,7 +71,7 @@ pub fn Site.apply(edit self, step: Step, at: Minute) {
     :issued => @certificates.push(Certificate { issued: at, expires: at + certificate_lifetime })
     :copied(seat) => @servers[seat].on_disk = @newest()
     :reloaded(seat) => @servers[seat].serving = @servers[seat].on_disk
-    :attempted | :validation_failed | :copy_failed(_) | :reload_failed(_) => {}
+    :attempted | :validation_failed | :copy_failed(_) | :reload_failed(_) | :fixed(_) => {}
   }
 }
 

@@ -88,14 +88,29 @@ pub fn pose(snapshot: Snapshot, seat: Size, camera: Camera) -> Pose {
   if snapshot.now - reload.at >= hop_time { return perched }
 
   // Any reload makes a badge jump. If it achieved nothing, the badge lands where it was.
-  from =
-    snapshot.moves.last_where(move => move.seat == seat and move.at == reload.at)?.from else serving
-  done = progress(reload.at, hop_time, snapshot.now)
+  // Only the one that moved it carries it across, so that another in mid-hop doesn't set it back.
+  crossing = snapshot.moves.last_where(move => move.seat == seat)
+  from = crossing?.from else serving
+  done = progress(crossing?.at else reload.at, hop_time, snapshot.now)
   Pose {
     x: between(perch_x(snapshot, seat, from, camera), perched.x, done),
-    level: between(F64(from), perched.level, done) + 2.2 * done * (1.0 - done),
+    level: between(F64(from), perched.level, done) + lift(snapshot, seat),
     is_airborne: true,
   }
+}
+
+// Each reload has an arc that starts and ends at nothing, and a badge rides the highest of its own.
+fn lift(snapshot: Snapshot, seat: Size) -> F64 {
+  claim 0.0 <= result <= 0.56
+
+  var highest = 0.0
+  for event in snapshot.events {
+    if event.step != :reloaded(seat) and event.step != :reload_failed(seat) { continue }
+    done = progress(event.at, hop_time, snapshot.now)
+    highest = max(highest, 2.2 * done * (1.0 - done))
+  }
+
+  highest
 }
 
 // Whether `x` is between a ribbon's ends, once that has had a hop's time to unroll.

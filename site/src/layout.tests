@@ -1,5 +1,7 @@
 import ./calendar { day }
-import ./helpers { pair_with }
+import ./helpers { SiteNumber, Whim, acted_on, pair_with, spelled }
+import ./replay { Script }
+import ./rerun
 import ./season
 
 const ten_pixels_a_day = Camera {
@@ -47,11 +49,43 @@ test "every hop of the season is smooth, from before its takeoff until after its
   for script in season.scripts {
     for event in script.events {
       (:reloaded(seat) | :reload_failed(seat)) = event.step else continue
-      path =
-        List.filled_by(hop_time + 3, i => pose(script.at(event.at - 1 + i), seat, ten_pixels_a_day))
-      for i in 1..path.size {
-        expect (path[i].level - path[i - 1].level).abs() < 0.01
-          and (path[i].x - path[i - 1].x).abs() < 1.0
+      expect_smooth(script, seat, event.at, event.at + hop_time)
+    }
+  }
+}
+
+fn expect_smooth(script: Script, seat: Size, takeoff: Minute, landing: Minute) {
+  path = List.filled_by(
+    landing - takeoff + 3,
+    i => pose(script.at(takeoff - 1 + i), seat, ten_pixels_a_day),
+  )
+  for i in 1..path.size {
+    expect (path[i].level - path[i - 1].level).abs() < 0.01
+      and (path[i].x - path[i - 1].x).abs() < 1.0
+  }
+}
+
+test "a badge that reloads again in mid-hop doesn't jerk, whichever reload moves it, or neither" {
+  again = 80640 + each(0, 1, 100, 180, 359, 360)
+  copied = each(80000, again, 87000)
+  all = spelled(
+    "80640.reload.cdn-4,{copied}.copy.cdn-4,{again}.reload.cdn-4,{again + 90}.reload.cdn-4"
+  )
+  expect_smooth(rerun.script(all, 4), 3, 80640, again + 90 + hop_time)
+}
+
+test "nor does it when one of the two reloads is the season's" {
+  for site, script in season.scripts {
+    for event in script.events {
+      (:reloaded(seat) | :reload_failed(seat)) = event.step else continue
+      for at in [event.at - 2 * hour, event.at + 2 * hour] {
+        all = spelled("{at}.reload.{script.servers[seat]}")
+        expect_smooth(
+          rerun.script(all, site),
+          seat,
+          min(at, event.at),
+          max(at, event.at) + hop_time,
+        )
       }
     }
   }
@@ -67,6 +101,15 @@ test "all season, each perched badge is in sight, on the ribbon it serves, and c
   for now in 0..=season.end by 5 * hour {
     for snapshot in season.at(now) {
       expect_tidy(snapshot, Camera(width, now, is_projected: is_projected))
+    }
+  }
+}
+
+test "so it is with any tries" (whims: List<Whim>, site: SiteNumber) {
+  script = rerun.script(acted_on(whims, site), site)
+  for now in script.events.flat_map(event => [event.at, event.at + hop_time]) {
+    for width in [304.0, 640.0, 1400.0] {
+      expect_tidy(script.at(now), Camera(width, now, is_projected: true))
     }
   }
 }

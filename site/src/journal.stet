@@ -4,8 +4,10 @@ import ./causes
 import ./history
 import ./layout { hop_time, unroll_time }
 import ./replay { Event, Snapshot }
+import ./rerun
 import ./season
 import ./sites { certificate_lifetime }
+import ./tries { Tries }
 
 pub data Entry {
   key id: Text,
@@ -15,6 +17,7 @@ pub data Entry {
   note: Text,
   is_trouble: Bool,
   stop: Minute,
+  try_number: Size?,
 }
 
 // The latest entry comes first.
@@ -30,11 +33,13 @@ pub fn entries(snapshots: [Snapshot]) -> List<Entry> {
         note: event.note,
         is_trouble: is_trouble(snapshot, number),
         stop: stop_for(event),
+        try_number: event.try_number,
       })
     }
   }
 
-  all.sorted_by(entry => entry.at).reversed()
+  // Within a minute, every site's own events come before the first try.
+  all.sorted_by(entry => (entry.at, entry.try_number.map(number => number + 1) else 0)).reversed()
 }
 
 fn describe(snapshot: Snapshot, number: Size) -> Text {
@@ -87,8 +92,14 @@ fn stop_for(event: Event) -> Minute {
   }
 }
 
-const stops = season.scripts.flat_map(script => script.events.map(stop_for)).sorted()
+fn stops(tried: Tries) -> List<Minute> {
+  rerun.at(tried, season.end).flat_map(snapshot => snapshot.events.map(stop_for)).sorted()
+}
 
-pub fn next_stop(now: Minute) -> Minute { stops.first_where(stop => stop > now) else season.end }
+pub fn next_stop(tried: Tries, now: Minute) -> Minute {
+  stops(tried).first_where(stop => stop > now) else season.end
+}
 
-pub fn previous_stop(now: Minute) -> Minute { stops.last_where(stop => stop < now) else 0 }
+pub fn previous_stop(tried: Tries, now: Minute) -> Minute {
+  stops(tried).last_where(stop => stop < now) else 0
+}

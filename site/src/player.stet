@@ -1,27 +1,30 @@
-// The replay's state. All that's shown of the season is derived from `now`.
+// The replay's state. All that's shown of the season is derived from `now` and `tried`.
 import ./calendar { Minute }
 import ./journal
 import ./pace { Speed }
 import ./playhead { Playhead }
+import ./rerun
 import ./season
 import ./story
+import ./tries { Tries }
 
 // A hidden tab gets no frames, and shouldn't leap ahead when it comes back.
 const longest_frame_ms = 250.0
 
 var head = Playhead()
+pub var tried = Tries()
 pub var speed = Speed.normal
 pub var pauses_at_chapters = false
 
 pub live now = @head.now
 pub live is_playing = @head.is_playing
-pub live snapshots = season.at(@now)
+pub live snapshots = rerun.at(@tried, @now)
 
 pub fn seek(to: Minute) { @head.seek(to) }
 
-pub fn next_event() { seek(journal.next_stop(@now)) }
+pub fn next_event() { seek(journal.next_stop(@tried, @now)) }
 
-pub fn previous_event() { seek(journal.previous_stop(@now)) }
+pub fn previous_event() { seek(journal.previous_stop(@tried, @now)) }
 
 pub fn next_chapter() {
   if not story.is_last_chapter(@now) { seek(story.next_start(@now)) }
@@ -34,6 +37,8 @@ pub fn pause() { @head.pause() }
 pub fn toggle() {
   if @is_playing { @head.pause() } else { @head.play() }
 }
+
+pub fn set_tries(take all: Tries) { @tried = all }
 
 pub fn set_speed(chosen: Speed) { @speed = chosen }
 
@@ -49,7 +54,7 @@ task play {
     frame = await Window.next_frame()
     seconds = min(frame - last_frame, longest_frame_ms) / 1000.0
     last_frame = frame
-    minutes_due += seconds * F64(pace.minutes_a_second(@speed, @now))
+    minutes_due += seconds * F64(pace.minutes_a_second(@speed, @tried, @now))
     minutes = minutes_due.floor().to_int_clamped(0, season.end)
     minutes_due -= F64(minutes)
     @head.advance(minutes, story.next_pause(@now, @pauses_at_chapters))

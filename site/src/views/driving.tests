@@ -31,3 +31,12 @@ pub fn is_within(inner: BoundingBox, outer: BoundingBox) -> Bool {
     and outer.y <= inner.y
     and inner.y + inner.height <= outer.y + outer.height
 }
+
+// What follows the # in a link to the moment that's showing.
+pub fn copy_link(tab: BrowserTab) -> Text? {
+  tab.click("Link to this moment")
+  link = try tab.copied()
+  Text(try link.cut('#').1)
+}
+
+pub fn standing(tab: BrowserTab) -> Text { tab.texts(css(".standing > *")).join(", ") }

@@ -9,3 +9,4 @@ button:hover { background: color-mix(in srgb, var(--hue) 14%, transparent); }
 button::before { content: ""; position: absolute; top: 9px; left: 10px; width: 9px; height: 9px; border-radius: 50%; background: var(--hue); }
 small { color: var(--muted-foreground); font-size: 11px; }
 .is-trouble b { color: var(--bad); }
+mark { padding: 0 6px; border-radius: 8px; background: var(--primary-text); color: var(--paper); font-weight: 700; }

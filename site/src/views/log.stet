@@ -13,7 +13,7 @@ pub view EventLog() {
   // A browser holds a scrolled list still as lines come and go, which would hide the latest ones.
   // On a short screen a card takes the log's place, and it can't be scrolled until it's back.
   task show_latest {
-    restart on @entries.size, @paused_at, selection.chosen is none
+    restart on @entries.size, player.tried, @paused_at, selection.chosen is none
 
     await next_draw()
     Window.scroll("log", 0, 0)
@@ -38,7 +38,10 @@ view Line(entry: Entry) {
     <button class="plain" on.click={player.seek(entry.stop)}>
       <b>{entry.text}</b>
       if not entry.note.is_empty() { <span>{entry.note}</span> }
-      <small>"{season.scripts[entry.site].host} · {moment_text(entry.at)}"</small>
+      <small>
+        if entry.try_number is not none { <mark>"Your try"</mark> " " }
+        "{season.scripts[entry.site].host} · {moment_text(entry.at)}"
+      </small>
     </button>
   </li>
 }

@@ -1,4 +1,4 @@
-import test_tabs { css }
+import test_tabs { css, open_tab }
 import ../calendar { march }
 import ./driving { open_at, scrub, today }
 
@@ -49,4 +49,37 @@ test "a log that was scrolled still shows what has just happened" {
   expect tab.bounding_box(css("#log li:first-child")).y < tab.bounding_box(css("#log")).y
   scrub(tab, march(26, 0))
   expect tab.bounding_box(css("#log li:first-child")).y == tab.bounding_box(css("#log")).y
+}
+
+test "the log marks her tries, and has them after the season's events in the order made" {
+  tab = open_tab("/#15600//15600.reload.cdn-1,15600.fix.mx-2,15600.copy.web-1,15600.fix.mx-2")
+  lines: List<Text> = [
+    "Nothing to fix on mx-2",
+    "File copied to web-1",
+    "Cause fixed on mx-2",
+    "cdn-1 reloaded, with nothing new",
+    "File copied to mx-3",
+  ]
+  expect tab.texts(css("#log b"))[..5] == lines
+  expect tab.texts(css("#log li:has(mark) b")) == lines[..4]
+}
+
+test "the season's own reload still happens, and is logged by what it now does" {
+  tab = open_tab("/#80640//30000.reload.shop-3")
+  expect tab.texts(css("#log li:first-child :is(b, small)"))
+    == ["shop-3 reloaded, with nothing new", "shop.jam.example · Mon Apr 19, 09:00"]
+}
+
+test "stepping stops at her tries too, in both directions" {
+  tab = open_tab("/#80640//82080.fix.cdn-4,82140.copy.cdn-4,82200.reload.cdn-4")
+  stops = ["Tue Apr 27, 00:00", "Tue Apr 27, 01:00", "Tue Apr 27, 08:00", "Sat May 1, 00:00"]
+  for time in stops {
+    tab.click("Next event")
+    expect today(tab) == time
+  }
+
+  for time in reverse stops[..3] {
+    tab.click("Previous event")
+    expect today(tab) == time
+  }
 }

@@ -9,7 +9,9 @@
 .is-bad { --tint: var(--alarm); }
 
 header { display: flex; align-items: center; margin-right: -8px; }
-small { flex: 1; font-size: 11px; font-weight: 700; letter-spacing: 0.06em; text-transform: uppercase; }
+.place { display: flex; flex: 1; flex-wrap: wrap; column-gap: 6px; line-height: 14px; }
+mark { padding: 0 6px; border-radius: 8px; background: var(--foreground); color: var(--paper); font-size: 11px; }
+small { font-size: 11px; font-weight: 700; letter-spacing: 0.06em; text-transform: uppercase; }
 
 /* Every chapter gets the same room, so that nothing below it jumps as the story goes on. */
 .words { min-height: 116px; }

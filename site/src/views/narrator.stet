@@ -10,7 +10,12 @@ pub view Narrator() {
 
   <section class="narrator panel is-{chapter.tone.name}" aria-label="Story">
     <header>
-      <small>"Chapter {index + 1} of {story.chapters.size}"</small>
+      <div class="place">
+        <small>"Chapter {index + 1} of {story.chapters.size}"</small>
+        if player.tried.have_begun(player.now) and not story.is_last_chapter(player.now) {
+          <mark>"In the original season"</mark>
+        }
+      </div>
       <button
         class="ghost icon small"
         aria-label="Previous chapter"

@@ -1,6 +1,6 @@
 import test_tabs { BrowserTab, css, open_tab, wait }
 import ../calendar { april, march }
-import ./driving { open_at, scrub, today }
+import ./driving { open_at, scrub, standing, today }
 
 with test_tabs
 
@@ -67,4 +67,27 @@ test "left alone, cdn-4 goes down on Thursday, and a thirteenth chapter says so"
   tab.visit("/#85140")
   expect tab.is_visible("Chapter 13 of 13") and tab.texts(css(".totals dd"))[3] == "1"
   expect tab.has_text(css(".narrator.is-bad p"), "cdn-4 is down.")
+}
+
+test "the last chapter says what has become of cdn-4 so far, and is never marked" {
+  (now, reloaded, words) = each(
+    (85140, 80640, "cdn-4 was saved."),
+    (85140, 85140, "cdn-4 was saved."),
+    (85140, 85141, "cdn-4 is down."),
+    (85141, 85141, "cdn-4 went down and came back."),
+    (87840, 80639, "cdn-4 is down."),
+  )
+  tab = open_tab("/#{now}//80640.copy.cdn-4,{reloaded}.reload.cdn-4")
+  expect tab.has_text(css(".narrator p"), words) and not tab.is_visible("In the original season")
+}
+
+test "the other chapters are marked from her earliest try's minute on" {
+  tab = open_tab("/#69500/shop-3/30000.reload.shop-3")
+  expect title(tab) == "The outage" and tab.is_visible("In the original season")
+  scrub(tab, 30000)
+  expect tab.is_visible("In the original season")
+  tab.visit("/#29999/shop-3/30000.reload.shop-3")
+  expect standing(tab) == "27 days left, Straggling"
+  tab.click("Close")
+  expect not tab.is_visible("In the original season") and tab.count(css("#log mark")) == 0
 }

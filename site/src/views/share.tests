@@ -1,6 +1,6 @@
 import test_tabs { css, open_tab }
 import ../calendar { april }
-import ./driving { open_at, owl, scrub, today }
+import ./driving { open_at, owl, scrub, standing, today }
 
 with test_tabs
 
@@ -46,4 +46,48 @@ test "a link sets the moment and the card, and pauses, whatever the tab was doin
     tab.visit(link)
     expect tab.texts(css(".today, .inspector h2, .play")).join("; ") == shown
   }
+}
+
+test "a link carries every try in the list's order, with or without a card" {
+  moment = each("20000/mx-2", "20000/")
+  tab = open_tab("/#{moment}/80640.reload.cdn-4,80640.copy.cdn-4,5.fix.web-1")
+  expect driving.copy_link(tab) == "{moment}/5.fix.web-1,80640.reload.cdn-4,80640.copy.cdn-4"
+}
+
+test "a link's tries replace hers, so one with none shows the original season" {
+  tab = open_tab("/#69500/shop-3/30000.reload.shop-3")
+  expect standing(tab) == "59 days left, Up to date" and tab.texts(css(".totals dd"))[3] == "0"
+  link = each("69500/shop-3", "69500/shop-3/5.copy.mx-2")
+  tab.visit("/#{link}")
+  expect standing(tab) == "Expired, Down" and tab.count(css(".toast")) == 0
+  expect driving.copy_link(tab) == link
+}
+
+test "a link with a bad try, or with too many, opens with none and says so once" {
+  good = "/#69500/shop-3/30000.reload.shop-3"
+  tab = open_tab(each("/", good))
+  again = ",30000.reload.shop-3"
+  for extra in [",x", ",5.copy.mx-9", ",5.renew.mx-2", ",87841.copy.mx-2", again.repeat(20)] {
+    tab.visit("{good}{extra}")
+    expect today(tab) == "Sun Apr 18, 06:20" and standing(tab) == "Expired, Down"
+    expect tab.count(css(".toast")) == 1 and tab.has_text(css(".toast"), "opened with no tries")
+    tab.visit("{good}{again.repeat(19)}")
+    expect tab.count(css("#log mark")) == 20 and tab.count(css(".toast")) == 0
+  }
+}
+
+test "a link whose moment is damaged too opens at the start, and says that it lost its tries" {
+  tab = open_tab("/#90000/cdn-4/90000.copy.cdn-4")
+  expect today(tab) == "Mon Mar 1, 00:00" and tab.has_text(css(".toast"), "opened with no tries")
+}
+
+test "a try comes after the season's events of its minute, and before those of the next" {
+  tab = open_tab("/#41940/cdn-4/41940.copy.cdn-4,41940.reload.cdn-4")
+  expect standing(tab) == "90 days left, Up to date"
+  tab.visit("/#41940/cdn-4/41939.copy.cdn-4,41940.reload.cdn-4")
+  expect standing(tab) == "30 days left, Waiting its turn"
+  tab.visit("/#20000//15599.copy.mx-2")
+  expect tab.texts(css(".inspector, .site-2 .renewal")) == ["Finished Mar 12"]
+  tab.visit("/#20000//15600.copy.mx-2")
+  expect tab.texts(css(".inspector, .site-2 .renewal")) == ["Unfinished: 2 of 3 moved"]
 }

@@ -54,7 +54,7 @@ view Speeds() {
       </button>
     }
   </div>
-  if player.is_playing and pace.is_slow_motion(player.now) {
+  if player.is_playing and pace.is_slow_motion(player.tried, player.now) {
     <span class="slow-motion"><Icon name={icons.snail}/>"Slow motion"</span>
   }
 }

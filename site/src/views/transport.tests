@@ -1,4 +1,4 @@
-import test_tabs { BrowserTab, css, wait }
+import test_tabs { BrowserTab, css, open_tab, wait }
 import ../calendar { april, march }
 import ./driving { hours_shown, open_at, scrub, today }
 
@@ -34,6 +34,12 @@ test "a server's last day and its rescue play in slow motion" {
   play(tab)
   expect tab.is_visible("Slow motion") and hours_in_a_second(tab) == 6
   scrub(tab, april(19, 15))
+  play(tab)
+  expect not tab.is_visible("Slow motion") and hours_in_a_second(tab) == 18
+}
+
+test "there's no slow motion for an outage that she has prevented" {
+  tab = open_tab("/#{april(17, 12)}//30000.reload.shop-3")
   play(tab)
   expect not tab.is_visible("Slow motion") and hours_in_a_second(tab) == 18
 }

@@ -1,12 +1,13 @@
 // The replay's state. All that's shown of the season is derived from `now` and `tried`.
 import ./calendar { Minute }
 import ./journal
+import ./layout { hop_time }
 import ./pace { Speed }
 import ./playhead { Playhead }
 import ./rerun
-import ./season
+import ./season { Pick }
 import ./story
-import ./tries { Tries }
+import ./tries { Action, Tries, Try }
 
 // A hidden tab gets no frames, and shouldn't leap ahead when it comes back.
 const longest_frame_ms = 250.0
@@ -15,6 +16,9 @@ var head = Playhead()
 pub var tried = Tries()
 pub var speed = Speed.normal
 pub var pauses_at_chapters = false
+
+// When the hop of a reload that was just tried is over, if that's why the replay is running.
+var landing: Minute? = none
 
 pub live now = @head.now
 pub live is_playing = @head.is_playing
@@ -35,7 +39,20 @@ pub fn previous_chapter() { seek(story.previous_start(@now)) }
 pub fn pause() { @head.pause() }
 
 pub fn toggle() {
+  @landing = none
   if @is_playing { @head.pause() } else { @head.play() }
+}
+
+// Returns false, and changes nothing, if there's no room for another.
+pub fn add_try(action: Action, pick: Pick) -> Bool {
+  if not @tried.add(Try { at: @now, action, pick }) { return false }
+  pause()
+  if action == :reload and @now < season.end {
+    @landing = @now + hop_time
+    @head.play()
+  }
+
+  true
 }
 
 pub fn set_tries(take all: Tries) { @tried = all }
@@ -57,6 +74,6 @@ task play {
     minutes_due += seconds * F64(pace.minutes_a_second(@speed, @tried, @now))
     minutes = minutes_due.floor().to_int_clamped(0, season.end)
     minutes_due -= F64(minutes)
-    @head.advance(minutes, story.next_pause(@now, @pauses_at_chapters))
+    @head.advance(minutes, @landing else story.next_pause(@now, @pauses_at_chapters))
   }
 }

@@ -40,3 +40,5 @@ pub fn copy_link(tab: BrowserTab) -> Text? {
 }
 
 pub fn standing(tab: BrowserTab) -> Text { tab.texts(css(".standing > *")).join(", ") }
+
+pub fn marks(tab: BrowserTab) -> List<Text> { tab.texts(css(".check em")) }

@@ -7,6 +7,7 @@ import ../player
 import ../replay { Snapshot }
 import ../season { Pick }
 import ../selection
+import ./try_buttons { TryButtons }
 
 pub view Inspector(pick: Pick) {
   (snapshot, seat) = (player.snapshots[pick.site], pick.seat)
@@ -31,6 +32,7 @@ pub view Inspector(pick: Pick) {
       <span>{standing.label}</span>
     </p>
     <p class="verdict" role="status">{checklist.verdict(snapshot, seat)}</p>
+    <TryButtons pick={pick}/>
     <ol>
       for check in checklist.checks(snapshot, seat) { <CheckRow check={check}/> }
     </ol>

@@ -1,6 +1,6 @@
 import test_tabs { BrowserTab, css, open_tab }
 import ../calendar { Minute, april, march }
-import ./driving { open_at, owl, scrub }
+import ./driving { marks, open_at, owl, scrub }
 
 with test_tabs
 
@@ -9,8 +9,6 @@ fn inspecting(name: Str, at: Minute) -> BrowserTab {
   tab.click(owl(name))
   tab
 }
-
-fn marks(tab: BrowserTab) -> List<Text> { tab.texts(css(".check em")) }
 
 test "shop-3 has the new file, serves the old one, and missed its reload" {
   tab = inspecting("shop-3", april(1, 22))

@@ -33,12 +33,14 @@ html, body { background: var(--desk); }
 
 .toasts { --toasts-inset: auto 1rem 8.5rem auto; }
 
+.comparison :is(th, td) { min-width: 0; }
+
 .panel { border: 1px solid var(--line); border-radius: 16px; background: var(--paper); }
 
 .page { display: flex; flex-direction: column; gap: 12px; max-width: 1680px; margin: auto; padding: 12px 20px 8px; }
 
 .masthead { display: flex; flex-wrap: wrap; align-items: center; gap: 8px; }
-.masthead hgroup { flex: 1 1 190px; }
+.masthead hgroup { flex: 1 1 150px; }
 .masthead h1 { font-size: clamp(19px, 2.8vw, 28px); font-weight: 800; line-height: 1.15; }
 .masthead h1 span { color: var(--primary-text); }
 .masthead p { margin: 0; color: var(--muted-foreground); }
@@ -59,9 +61,10 @@ main { display: grid; grid-template: "stage story" auto "stage details" 1fr / mi
 /* On a projector, the stage needs all the width that it can get. */
 @media (1024px <= width < 1184px) {
   .page { padding-inline: 8px; }
+  .masthead { column-gap: 2px; }
 }
 
-@media (max-width: 1150px) {
+@media (max-width: 1250px) {
   .masthead button span { display: none; }
 }
 

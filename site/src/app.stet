@@ -13,6 +13,7 @@ import ./views/share { ShareButton }
 import ./views/stage { Stage }
 import ./views/totals { Totals }
 import ./views/transport { Transport }
+import ./views/try_list { TryList, TryListButton }
 
 const config = site.Config { base: "./" }
 
@@ -25,6 +26,7 @@ view Page() {
         <h1>"Renewed " <span>"and actually served"</span></h1>
         <p>"How a site goes down a month after its certificate was renewed."</p>
       </hgroup>
+      <TryListButton/>
       <button
         class="ghost"
         aria-label="Guide"
@@ -47,6 +49,7 @@ view Page() {
       </div>
     </main>
     <Transport/>
+    <TryList/>
     <Tooltips/>
     <ToastList/>
     if @shows_guide { <Guide on.close={@shows_guide = false}/> }

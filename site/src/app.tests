@@ -33,7 +33,7 @@ test "on a projector, the outage and all sixteen owls are in sight" {
 test "any window from 1024 by 720 up shows the whole replay, with no scrolling" {
   set_time_limit(120s)
   tab = open_sized(1000, 700, each("/", "/#57420/mx-2", "/#69500/shop-3"))
-  for width in [1024, 1150, 1151, 1183, 1184, 2560] {
+  for width in [1024, 1150, 1151, 1183, 1184, 1250, 1251, 2560] {
     for height in [720, 750, 751, 841, 995] {
       tab.resize(width, height)
       whole = tab.bounding_box(css(".page"))

@@ -55,6 +55,8 @@ pub fn add_try(action: Action, pick: Pick) -> Bool {
   true
 }
 
+pub fn remove_try(number: Size) { @tried.remove(number) }
+
 pub fn set_tries(take all: Tries) { @tried = all }
 
 pub fn set_speed(chosen: Speed) { @speed = chosen }

@@ -5,7 +5,11 @@ import ./season { Pick }
 pub const limit = 20
 
 // A link spells these by their names.
-pub type Action = copy | reload | fix
+pub table Action | verb: Str {
+  copy           | "Copy to"
+  reload         | "Reload"
+  fix            | "Fix the cause on"
+}
 
 pub data Try { at: Minute, action: Action, pick: Pick }
   where 0 <= at <= season.end, season.has(pick)

@@ -4,6 +4,7 @@ import ../causes
 import ../player
 import ../season { Pick }
 import ../tries { Action }
+import ./try_list
 
 pub view TryButtons(pick: Pick) {
   live events = player.snapshots[pick.site].events
@@ -31,7 +32,7 @@ action report_full() {
   restart if running
 
   message = "{tries.limit} tries is the limit. Remove one to make another."
-  _ = await toasts.show_with_button(message, "OK", kind: :warning)
+  if await toasts.show_with_button(message, "See them", kind: :warning) { try_list.open() }
 }
 
 task withdraw_report {

@@ -1,0 +1,67 @@
+import test_tabs { BrowserTab, css, open_tab }
+import ./driving { copy_link, scrub, today }
+
+with test_tabs
+
+fn outcomes(tab: BrowserTab) -> List<Text> { tab.texts(css(".try p")) }
+
+test "the list compares the shop with her reload and without" {
+  tab = open_tab("/#80640/shop-3/30000.reload.shop-3")
+  tab.click("Your tries")
+  expect tab.texts(css(".comparison thead th")) == ["Site", "With your tries", "Without"]
+  expect tab.texts(css(".comparison :is(.host, p)"))
+    == ["shop", "Finished Mar 21", "Never down", "Finished Apr 19", "Down for 35 h"]
+}
+
+test "a try that's still ahead is listed, by time, and gets its outcome as the time moves" {
+  tab = open_tab("/#29999/shop-3/30000.reload.shop-3,60.fix.web-1")
+  tab.click("Your tries")
+  expect tab.texts(css(".try :is(b, small)"))
+    == ["Fix the cause on web-1", "Mon Mar 1, 01:00", "Reload shop-3", "Sun Mar 21, 20:00"]
+  expect outcomes(tab) == ["Nothing to fix on web-1.", "Still ahead."]
+  tab.press("shift+right")
+  expect today(tab) == "Sun Mar 21, 20:59" and outcomes(tab)[1] == "shop-3 reloaded and moved."
+}
+
+test "removing a fix makes the copy after it fail" {
+  tab = open_tab("/#20000/mx-2/20000.copy.mx-2,20000.fix.mx-2,20000.copy.mx-2")
+  tab.click("Your tries")
+  failed = "Copy to mx-2 failed. Its disk was full."
+  expect outcomes(tab) == [failed, "Cause fixed on mx-2.", "File copied to mx-2."]
+  tab.click("Remove try 2: Fix the cause on mx-2")
+  expect outcomes(tab) == [failed, failed]
+  tab.click("Close your tries")
+  scrub(tab, 60000)
+  expect tab.texts(css(".site-2 .renewal")) == ["Finished Apr 9"]
+}
+
+test "by keyboard, the focus stays in the list until it's empty, and then the list closes" {
+  tab = open_tab("/#20000/mx-2/5.copy.mx-1,6.copy.mx-2,7.copy.mx-3")
+  tab.press_in("Your tries", "enter")
+  tab.press_in("Remove try 2: Copy to mx-2", "space")
+  expect tab.is_focused("Remove try 2: Copy to mx-3")
+  tab.press("enter")
+  expect tab.is_focused("Remove try 1: Copy to mx-1")
+  tab.press("enter")
+  expect tab.is_focused("Your tries") and copy_link(tab) == "20000/mx-2"
+}
+
+test "K works in the list, and Escape closes it and not the card" {
+  tab = open_tab("/#20000/mx-2")
+  tab.click("Your tries")
+  expect tab.has_text(css(".try-list"), "You haven't tried anything yet.")
+  tab.press("k")
+  expect tab.texts(css(".play")) == ["Pause"]
+  tab.press("escape")
+  expect tab.count(css(".try-list")) == 0 and tab.count(css(".inspector")) == 1
+}
+
+test "a refusal leads to the list, and goes once there's room" {
+  tab = open_tab("/#20000/mx-2/5.copy.mx-1{",5.copy.mx-1".repeat(19)}")
+  tab.click("Copy now")
+  tab.click(each("See them", "Your tries"))
+  tab.click("Remove all")
+  expect tab.count(css(".toast, .try-list")) == 0
+  tab.click("Copy now")
+  expect copy_link(tab) == "20000/mx-2/20000.copy.mx-2"
+}

@@ -1,7 +1,7 @@
-import test_tabs { BoundingBox, BrowserTab, css, open_blank_tab, open_tab }
+import test_tabs { BoundingBox, BrowserTab, css, open_blank_tab, open_tab, wait }
 import ./calendar { april }
 import ./season
-import ./views/driving { is_within, open_sized, owl }
+import ./views/driving { is_within, open_sized, owl, twenty_tries }
 
 with test_tabs
 
@@ -126,7 +126,61 @@ test "an owl stays in sight as the phone is turned, and as its card is scrolled 
   expect_owl_and_card(tab, 667, 375)
 }
 
+test "twenty tries leave the whole replay and a card's buttons in sight on a projector" {
+  set_time_limit(120s)
+  width = each(1024, 1251)
+  tab = open_sized(width, 720, "/")
+  for moment in [
+    "0/web-1", "19000/mx-2", "50000/cdn-2", "69500/shop-3", "85140/cdn-4", "87840/cdn-4",
+  ] {
+    tab.visit("/#{moment}/{twenty_tries}")
+    (whole, card) = (tab.bounding_box(css(".page")), tab.bounding_box(css(".inspector")))
+    expect whole.y == 0.0 and whole.height <= 720.0 and not tab.overflows_horizontally(css("html"))
+    expect tab.texts(css(".masthead .opener b")) == ["20"] and tab.count(css(".owl")) == 16
+    expect_in_sight(tab, width, 720, ".owl svg, .narrator, .transport", ".inspector")
+    expect_in_sight(tab, width, 720, ".inspector", ".transport")
+    expect tab.bounding_boxes(css(".try-buttons button")).all(button => is_within(button, card))
+  }
+}
+
+test "each of twenty tries can be reached and removed, which leaves the page as its link has it" {
+  set_time_limit(120s)
+  (width, height, opener) = each((1024, 720, ".masthead"), (375, 560, ".inspector"))
+  tab = open_sized(width, height, "/#69500/shop-3/{twenty_tries}")
+  expect_in_sight(tab, width, height, "{opener} .opener", ".transport")
+  tab.click(css("{opener} .opener"))
+  expect is_within(tab.bounding_box(css(".comparison thead")), tab.bounding_box(css(".try-list")))
+  if each(false, true) {
+    tab.click("Remove all")
+  } else {
+    for number in reverse 0..20 { tab.click(css("#remove-try-{number}")) }
+  }
+
+  everything = css(".masthead *, main *, .transport *, dialog")
+  (words, boxes) = (tab.texts(css(".page")), tab.bounding_boxes(everything))
+  linked = open_sized(width, height, "/#69500/shop-3")
+  expect words == linked.texts(css(".page")) and boxes == linked.bounding_boxes(everything)
+}
+
+test "on a phone, an owl stays in sight as her reload moves it, and as that's removed" {
+  set_time_limit(120s)
+  (width, height) = each((375, 560), (667, 375), (320, 740))
+  tab = open_blank_tab()
+  tab.add_touch_screen()
+  tab.resize(width, height)
+  tab.visit("/#50000/cdn-2")
+  tab.set_frame_rate(4)
+  expect is_within(tab.bounding_box(css(".try-buttons")), tab.bounding_box(css(".inspector")))
+  expect not tab.overflows_horizontally(css(".inspector"))
+  for pressed in ["Fix the cause", "Reload now"] { tab.tap(pressed) }
+  wait(2s)
+  expect driving.standing(tab) == "84 days left, Up to date"
+  expect_owl_and_card(tab, width, height)
+  for pressed in [css(".inspector .opener"), "Remove all"] { tab.tap(pressed) }
+  expect_owl_and_card(tab, width, height)
+}
+
 test "the page survives being used at random" {
   set_time_limit(120s)
-  open_tab("/").run_random_steps(60)
+  open_tab(each("/", "/#50000/cdn-2/{twenty_tries}")).run_random_steps(60)
 }

@@ -17,14 +17,18 @@ pub var tried = Tries()
 pub var speed = Speed.normal
 pub var pauses_at_chapters = false
 
-// When the hop of a reload that was just tried is over, if that's why the replay is running.
+// Where the replay runs to after a reload is tried. Moving the time in any other way forgets it.
 var landing: Minute? = none
 
 pub live now = @head.now
 pub live is_playing = @head.is_playing
+pub live is_showing_hop = @landing is not none
 pub live snapshots = rerun.at(@tried, @now)
 
-pub fn seek(to: Minute) { @head.seek(to) }
+pub fn seek(to: Minute) {
+  @landing = none
+  @head.seek(to)
+}
 
 pub fn next_event() { seek(journal.next_stop(@tried, @now)) }
 

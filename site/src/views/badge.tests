@@ -1,7 +1,7 @@
 import test_tabs { BrowserTab, css, open_tab }
 import ../calendar { april, hour, march }
 import ../season
-import ./driving { open_at, open_sized, owl, scrub }
+import ./driving { open_at, open_sized, owl, scrub, twenty_tries }
 
 with test_tabs
 
@@ -86,6 +86,16 @@ test "all season, no perched or fallen owl touches a date or a cross" {
   tab = open_sized(width, height, "/")
   for now in 0..=season.end by 84 * hour {
     tab.visit("/#{now}")
+    expect_nothing_stood_on(tab)
+  }
+}
+
+test "nor does one that has just landed from a try, or that falls on Thursday" {
+  set_time_limit(120s)
+  (width, height) = each((1280, 720), (1024, 720), (375, 560))
+  tab = open_sized(width, height, "/")
+  for now in [2060, 9360, 20360, 26160, 34080, 49360, 81000, 85140, 86360] {
+    tab.visit("/#{now}//{twenty_tries}")
     expect_nothing_stood_on(tab)
   }
 }

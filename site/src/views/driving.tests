@@ -2,6 +2,13 @@
 import test_tabs { BoundingBox, BrowserTab, css, open_blank_tab, open_tab }
 import ../calendar { Minute, hour }
 
+// Each site has four. They move some owls as early as can be, and cdn-4 only once it has fallen.
+pub const twenty_tries = "1620.copy.web-3,1620.reload.web-3,1700.reload.web-3,18820.reload.web-1,"
+  + "9000.reload.api-1,9000.fix.api-2,33720.copy.api-1,33720.reload.api-1,"
+  + "18000.copy.mx-2,20000.fix.mx-2,20000.copy.mx-2,20000.reload.mx-2,"
+  + "25800.copy.shop-3,25800.reload.shop-3,69500.copy.shop-1,69500.fix.shop-4,"
+  + "49000.reload.cdn-2,80640.reload.cdn-4,86000.copy.cdn-4,86000.reload.cdn-4"
+
 pub fn open_at(at: Minute) -> BrowserTab {
   tab = open_tab("/")
   scrub(tab, at)

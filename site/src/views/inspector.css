@@ -6,6 +6,7 @@
 header { display: flex; align-items: center; justify-content: space-between; margin-right: -10px; }
 h2 { margin: 0; font-size: 18px; font-weight: 800; }
 h2 small { color: var(--hue-text); font-size: 12px; }
+.to-list { display: none; margin-left: auto; }
 
 .standing { display: flex; align-items: center; justify-content: space-between; margin: 0; color: var(--tone); }
 .standing strong { font-size: 22px; font-weight: 800; line-height: 28px; }
@@ -46,10 +47,14 @@ dd { margin: 0; font-size: 13px; font-weight: 700; }
     box-shadow: var(--lifted);
     overscroll-behavior: contain;
   }
+
+  /* The masthead, which has the same button, is usually scrolled out of sight. */
+  .to-list { display: flex; }
 }
 
 /* A phone on its side has width to spare, so the steps go beside the rest. */
 @media (560px <= width <= 900px) and (max-height: 500px) {
-  .inspector { display: grid; grid-template: auto auto 1fr auto / 1fr 1fr; column-gap: 24px; max-width: none; }
+  .inspector { display: grid; grid-template: auto auto auto 1fr auto / 1fr 1fr; column-gap: 24px; max-width: none; padding-top: 0; }
+  .verdict { margin: 0 0 2px; line-height: 1.25; }
   ol { grid-area: 1 / 2 / -1; }
 }

@@ -8,6 +8,7 @@ import ../replay { Snapshot }
 import ../season { Pick }
 import ../selection
 import ./try_buttons { TryButtons }
+import ./try_list { TryListButton }
 
 pub view Inspector(pick: Pick) {
   (snapshot, seat) = (player.snapshots[pick.site], pick.seat)
@@ -20,6 +21,7 @@ pub view Inspector(pick: Pick) {
   >
     <header>
       <h2>{server.name} " " <small>{snapshot.host}</small></h2>
+      <div class="to-list"><TryListButton/></div>
       <button class="ghost icon" aria-label="Close" on.click={selection.close()}>
         <Icon name={icons.x}/>
       </button>

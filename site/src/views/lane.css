@@ -33,6 +33,7 @@ dd { margin: 0; font-size: 16px; font-weight: 700; font-variant-numeric: tabular
 /* On a projector, the figures make way for the words at the end of cdn's old ribbon. */
 @media (1024px <= width < 1184px) {
   .time-left { right: 8px; gap: 10px; }
+  dd { font-size: 14px; }
 }
 
 /* A cross is just over the heads of the owls on the old ribbon, which are less tall than wide. */

@@ -1,4 +1,4 @@
-import test_tabs { css }
+import test_tabs { BrowserTab, css }
 import ../calendar { april, march, may }
 import ./driving { open_at, open_sized, scrub }
 
@@ -59,6 +59,17 @@ test "only a figure that falls short of its paperwork is marked" {
 // Owls are under the names as the season opens, and "down for 59 min" reaches furthest right.
 test "on the smallest projector, nothing runs into a lane's words or figures" {
   tab = open_sized(1024, 720, "/#{each(0, april(17, 22) + 59, april(29, 3) + 59, may(1, 0))}")
+  expect_words_clear(tab)
+}
+
+test "nor does the time to spare when she saves cdn-4, however early or late" {
+  at = each(41940, 85081)
+  tab = open_sized(1024, 720, "/#87840//30000.reload.shop-3,{at}.copy.cdn-4,{at}.reload.cdn-4")
+  expect tab.count(css(".ending:not(.is-outage)")) == 5
+  expect_words_clear(tab)
+}
+
+fn expect_words_clear(tab: BrowserTab) {
   words = tab.bounding_boxes(css(".lane header, .time-left"))
   for part in tab.bounding_boxes(css(".owl, .cloth, .ending")) {
     expect words.filter(box => box.overlaps(part)) == []

@@ -5,7 +5,7 @@ import ../layout
 import ../replay { Fate, Snapshot }
 
 // A wide lane has its two figures at the right, in line with the old ribbon.
-const figures_width = 160.0
+const figures_width = 165.0
 
 pub view Ribbon(snapshot: Snapshot, certificate: Size, camera: Camera) {
   span = layout.span(snapshot, certificate, camera)

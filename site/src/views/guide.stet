@@ -4,6 +4,7 @@ import extra/code_view { Code }
 import widgets/dialog { Dialog }
 import widgets/shortcuts
 import ../keyboard
+import ../tries
 import ./legend { Legend }
 
 const ask_the_disk = "openssl x509 -in cert.pem -noout -enddate"
@@ -32,6 +33,21 @@ pub view Guide(on.close) {
       <p>
         <b>"Due now "</b>
         "means that a straggler has just got the new file, and only needs its reload. After a day, that counts as missed."
+      </p>
+    </div>
+    <div>
+      <h3>"Trying your own fixes"</h3>
+      <p>
+        <b>"Copy now "</b> "and " <b>"Reload now "</b>
+        "add a try at the minute showing. The season's own events all still happen, and its chapters still tell the original story."
+      </p>
+      <p>
+        <b>"Fix the cause "</b>
+        "is offered after one of the season's copies or reloads has failed. Until the cause is gone, that step fails for you too. A fix copies and reloads nothing."
+      </p>
+      <p>
+        <b>"Your tries "</b>
+        "lists up to {tries.limit}, and compares each site with them and without. Adding or removing an earlier one can change what comes of a later one. A link to a moment carries them all."
       </p>
     </div>
     <div>

@@ -10,3 +10,15 @@ test "the guide explains the card's words" {
   expect tab.has_text(css(".guide"), "{Standing.blocked.label} means that a validation failed")
   expect tab.has_text(css(".guide"), "{Mark.due.label} means that a straggler")
 }
+
+test "the guide explains tries" {
+  tab = open_tab("/")
+  tab.click("Guide")
+  for words in [
+    "Copy now and Reload now add",
+    "Fix the cause is offered",
+    "Your tries lists up to 20",
+  ] {
+    expect tab.has_text(css(".guide"), words)
+  }
+}

@@ -10,7 +10,13 @@ const screens = [{ width: 1440, height: 1000, scheme: "light" }, { width: 390, h
 
 // These are the starts of chapters, where playing can stop on the minute. Colors change in the hours
 // before each: an owl turns yellow, then a lane turns red, and then it recovers and a ribbon fades.
-const hours = { "Sat Mar 20, 22:00": 478, "Sat Apr 17, 22:00": 1150, "Mon Apr 19, 15:00": 1191 }
+// In the last, tries have saved cdn-4 in its last hours, and it has reloaded again in mid-hop.
+const moments = [
+  { time: "Sat Mar 20, 22:00", hour: 478, rest: "shop-3" },
+  { time: "Sat Apr 17, 22:00", hour: 1150, rest: "shop-3" },
+  { time: "Mon Apr 19, 15:00", hour: 1191, rest: "shop-3" },
+  { time: "Thu Apr 29, 03:00", hour: 1419, rest: "cdn-4/84900.copy.cdn-4,84900.reload.cdn-4,85000.reload.cdn-4" },
+]
 const hoursPlayed = 7
 const lastHour = 1464
 
@@ -65,8 +71,8 @@ async function expectSame(seen, linked, how) {
 
 await withSite(process.env.SITE, async open => {
   for (const screen of screens) {
-    for (const [time, hour] of Object.entries(hours)) {
-      const tab = await open(`${hour * 60}/shop-3`, screen)
+    for (const { time, hour, rest } of moments) {
+      const tab = await open(`${hour * 60}/${rest}`, screen)
       await tab.run(pauseAtChapters)
       const linked = await look(tab)
       assert.equal(linked.time, time)

@@ -52,6 +52,37 @@ test "a moment looks the same whether it's played to, jumped to or rewound to" {
   expect picture(tab) == played
 }
 
+test "with the same tries, a moment looks as its link does, whatever was tried on the way" {
+  set_time_limit(120s)
+  tab = open_tab("/#49980/cdn-2")
+  tab.resize(1440, 1000)
+  tab.set_frame_rate(4)
+
+  // The first reload fails until an earlier fix is added, and then ends up in the middle of a hop.
+  for (at, pressed) in [(49980, "Reload now"), (48000, "Fix the cause"), (45000, "Copy now")] {
+    scrub(tab, at)
+    tab.click(pressed)
+  }
+
+  for pressed in ["Your tries", "Remove try 1: Copy to cdn-2", "Close your tries"] {
+    tab.click(pressed)
+  }
+
+  scrub(tab, 49860)
+  tab.click("Reload now")
+  wait(2s)
+  played = picture(tab)
+  for from in [0, season.end] {
+    scrub(tab, from)
+    expect picture(tab) != played
+    scrub(tab, 50220)
+    expect picture(tab) == played
+  }
+
+  link = "/#50220/cdn-2/48000.fix.cdn-2,49860.reload.cdn-2,49980.reload.cdn-2"
+  expect picture(driving.open_sized(1440, 1000, link)) == played
+}
+
 type Way = jumping | rewinding | key | log_line | playing | behind_a_card
 
 test "a moment is laid out as its link is, whatever was scrolled or opened on the way to it" {

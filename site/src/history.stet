@@ -150,3 +150,10 @@ pub proof fn last_move_leaves(events: [Event], moves: [Move], seats: Size, certi
     not was_ever_served(events, seats, certificate)
   }
 }
+
+pub proof fn has_moved_by(events: [Event], moves: [Move], seat: Size, at: Minute) {
+  require explains_moves(events, moves), is_in_order(events)
+
+  claim (any move in moves { move.seat == seat and move.at <= at })
+    == any i, event in events { event.at <= at and serving(events[..i + 1], seat) > 0 }
+}

@@ -103,14 +103,16 @@ pub fn pose(snapshot: Snapshot, seat: Size, camera: Camera) -> Pose {
 fn lift(snapshot: Snapshot, seat: Size) -> F64 {
   claim 0.0 <= result <= 0.56
 
-  var highest = 0.0
+  var highest = 0
   for event in snapshot.events {
+    invariant 0 <= highest <= hop_time * hop_time / 4
+
     if event.step != :reloaded(seat) and event.step != :reload_failed(seat) { continue }
-    done = progress(event.at, hop_time, snapshot.now)
-    highest = max(highest, 2.2 * done * (1.0 - done))
+    flown = min(snapshot.now - event.at, hop_time)
+    highest = max(highest, flown * (hop_time - flown))
   }
 
-  highest
+  2.2 * F64(highest) / F64(hop_time * hop_time)
 }
 
 // Whether `x` is between a ribbon's ends, once that has had a hop's time to unroll.

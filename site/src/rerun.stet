@@ -7,9 +7,21 @@ import ./replay { Event, Script, Snapshot }
 import ./season
 import ./sites { Step }
 import ./tries { Tries, Try }
+import ./weaving { is_woven }
 
 pub fn at(all: Tries, now: Minute) -> List<Snapshot> {
-  List.filled_by(season.scripts.size, site => script(all, site).at(now))
+  claim result.size == season.scripts.size
+  claim every site, snapshot in result { weaving.shows(snapshot, all, site, now) }
+
+  List.filled_by(season.scripts.size, site => site_at(all, site, now))
+}
+
+fn site_at(all: Tries, site: Size, now: Minute) -> Snapshot {
+  claim weaving.shows(result, all, site, now)
+
+  woven = script(all, site)
+  proof weaving.holds_so_far(woven.events, season.scripts[site].events, all.list, site, now)
+  woven.at(now)
 }
 
 pub fn script(all: Tries, site: Size) -> Script {
@@ -19,44 +31,31 @@ pub fn script(all: Tries, site: Size) -> Script {
 
 // Puts a site's tries among its own events, which come first within a minute.
 fn weave(own: [Event], list: [Try], site: Size) -> List<Event> {
-  var events = List<Event>(), done: Size = 0
-  for number, tried in list {
-    while done < own.size and own[done].at <= tried.at {
+  proved require history.is_in_order(own), tries.is_by_time(list)
+  claim is_woven(result, own, list, site)
+
+  var events = List<Event>(), done: Size = 0, number: Size = 0
+  while done < own.size or number < list.size {
+    invariant done <= own.size and number <= list.size
+    invariant is_woven(events, own[..done], list[..number], site)
+    invariant done == 0 or number == list.size or own[done - 1].at <= list[number].at
+    invariant number == 0 or done == own.size or list[number - 1].at < own[done].at
+
+    if number == list.size or (done < own.size and own[done].at <= list[number].at) {
       events.push(own[done])
       done += 1
+    } else {
+      if list[number].pick.site == site { events.push(outcome(events, list[number], number)) }
+      number += 1
     }
-
-    if tried.pick.site == site { events.push(outcome(events, tried, number)) }
   }
 
-  events.extend(own[done..])
   events
 }
 
 // What comes of a try that follows these events.
-pub fn outcome(before: [Event], tried: Try, number: Size) -> Event {
-  spec target = tried.pick.seat
-  claim result.at == tried.at and result.try_number == number
-  claim result.step == match tried.action {
-    :copy => if history.copies_fail(before, target) {
-      :copy_failed(target)
-    } else {
-      :copied(target)
-    }
-    :reload => if history.reloads_fail(before, target) {
-      :reload_failed(target)
-    } else {
-      :reloaded(target)
-    }
-    :fix => :fixed(target)
-  }
-
-  // It fails for the same reason that the season's step did.
-  claim if result.step is :copy_failed(_) | :reload_failed(_) {
-    before.last_where(event => event.step == result.step and event.try_number is none)
-        is some(failure)
-      and result.note == failure.note
-  }
+fn outcome(before: [Event], tried: Try, number: Size) -> Event {
+  claim weaving.is_outcome(result, before, tried, number)
 
   seat = tried.pick.seat
   (step, cause): (Step, Event?) = match tried.action {

@@ -159,6 +159,7 @@ fn ending(snapshot: Snapshot, seat: Size) -> Ending {
       event.at <= expiry and history.serving(events[..i + 1], seat) > 0
     })
 
+  proof history.has_moved_by(events, snapshot.moves, seat, expiry)
   if snapshot.is_down(seat) { return :down }
   expires = snapshot.site.certificates[0].expires
   was_in_time = snapshot.moves.any(move => move.seat == seat and move.at <= expires)

@@ -4,7 +4,6 @@
 import ./calendar { Minute, day }
 import ./history { copies_fail, newest, on_disk, reloads_fail, serving }
 import ./replay { Event, Snapshot }
-import ./rerun
 import ./season { Pick }
 import ./tries { Tries, Try, is_by_time }
 
@@ -100,9 +99,9 @@ pub proof fn no_try_does_harm(
     one_more_try(with_it.events, without.events, own, list, fewer, number, pick)
   }
 
-  keeps_issues(with_it.events, own, list, pick.site)
+  // No try issues anything, so a certificate's number means the same dates on both sides.
   keeps_issues(without.events, own, fewer, pick.site)
-  renewals_add_time(pick.site, now)
+  keeps_issues(with_it.events, own, list, pick.site)
   later_lasts_longer(with_it, without, pick.seat)
 }
 
@@ -118,19 +117,7 @@ proof fn one_fewer_so_far(list: [Try], others: [Try], number: Size, now: Minute)
       and made(others, now) == so_far[..number] + so_far[number + 1..]
   }
 
-  (before, after) = (list[..number], list[number + 1..])
-  prove list == before + [list[number]] + after
-  prove made(others, now) == made(before, now) + made(after, now)
-  prove so_far == made(before, now) + made([list[number]], now) + made(after, now)
-  prove now < list[number].at or made(before, now) == before
-}
-
-proof fn renewals_add_time(site: Size, now: Minute) {
-  require site < season.scripts.size
-
-  claim every issue in issues(happened(season.scripts[site].events, now)) {
-    season.scripts[site].first_expiry <= issue.at + 90 * day
-  }
+  prove now < list[number].at or made(list[..number], now) == list[..number]
 }
 
 proof fn later_lasts_longer(one: Snapshot, other: Snapshot, seat: Size) {

@@ -33,7 +33,9 @@ html, body { background: var(--desk); }
 
 .toasts { --toasts-inset: auto 1rem 8.5rem auto; }
 
-.comparison :is(th, td) { min-width: 0; }
+/* The table's three columns have to fit a phone. */
+.comparison :is(th, td) { min-width: 0; padding-right: 0; }
+.comparison * { background: none; }
 
 .panel { border: 1px solid var(--line); border-radius: 16px; background: var(--paper); }
 

@@ -2,7 +2,7 @@
 .opener b { display: flex; align-items: center; gap: 4px; font-size: 14px; line-height: 18px; }
 .has-some { background: color-mix(in srgb, var(--primary) 14%, var(--paper)); color: var(--primary-text); }
 
-.try-list { width: 344px; max-width: 100vw; padding: 0 14px 14px; background: var(--paper); overscroll-behavior: contain; scroll-padding-top: 56px; }
+.try-list { width: 344px; max-width: 100%; padding: 0 14px 14px; background: var(--paper); overscroll-behavior: contain; scroll-padding-top: 56px; }
 .try-list::backdrop { background: #2a21381a; backdrop-filter: none; }
 header { position: sticky; top: 0; z-index: 5; display: flex; align-items: center; justify-content: space-between; padding-top: 8px; background: var(--paper); }
 h2 { margin: 0; font-size: 20px; font-weight: 800; }

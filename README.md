@@ -55,10 +55,11 @@ or for an unknown server, it opens with none and says so.
 
 ## Its rules
 
-The proofs cover any season, and not just this one. They say nothing of a call that panics. That a
-season's events are in the order of time, and name servers that exist, is checked as the page is
-built. The proofs stop at the values that the views are given. How those are drawn, and how a date is
-written, are only tested.
+The proofs cover any season, and so this one with any tries. Those about tries themselves cover any
+tries in this season. They say nothing of a call that panics. That a season's events are in the order
+of time, and name servers that exist, is checked as the page is built, and again whenever tries are
+put among them. The proofs stop at the values that the views are given. How those are drawn, and how a
+date is written, are only tested.
 
 **A server's time left comes from the certificate that it's serving.** That's proved, of the count in
 minutes and of its rounding. So is that a server is down exactly when that certificate has expired,
@@ -75,8 +76,9 @@ six hours after each of its own reloads, failed or not, and is otherwise at that
 also proved that its middle is between the ribbon's ends, once the ribbon is six hours old. That part
 covers up to four servers, a stage of 200 to 10,000 pixels, and dates within nine years of the season.
 For up to 100 renewals, no hop rises to a later ribbon than its server is serving, which is proved
-too. The rest of a hop's path, that owls stay in sight and don't overlap, and that a ribbon's end
-lines up with today's line as it expires, are only tested.
+too. The rest of a hop's path, that it has no jump when another reload comes in mid-hop, that owls
+stay in sight and don't overlap, and that a ribbon's end lines up with today's line as it expires, are
+only tested.
 
 **A renewal is finished only when its last server has moved.** It's proved to be called finished
 exactly when a new certificate was issued and every server is serving the newest, and to be dated by
@@ -87,16 +89,32 @@ and that it has neither if nobody served it. While any server is behind, its lan
 the words for it are only tested. "Finished" comes at the last server's reload, and doesn't wait for
 its owl to land.
 
+**A try does no harm.** Take any tries, and the same ones but for one. It's proved that before that
+try's minute both have the same events, that every other server always has the same file and
+certificate in both, and that no server ever has less time with it than without. That includes
+whatever it does to the outcomes of later tries.
+
+**A try's outcome follows from what came before.** It's proved that a moment has all of the season's
+events so far, one for each try so far, and no others, in the order given above, and that a try fails
+just while its step has a cause, with the season's reason. So is when a server has a cause to fix,
+and that the list stays in order, takes a try unless it has 20, and loses only the one that's removed.
+The buttons, the six hours after a reload, the comparison and links are only tested.
+
+**The last chapter tells the truth.** It's proved that cdn-4 is called down just while its certificate
+has expired, and otherwise saved just if it moved by the minute of expiry. The chapter's words, and
+which chapters are marked, are only tested. So is that playing pauses at "Your turn".
+
 **A moment looks the same however it's reached.** All that's shown of the season is worked out afresh
-from one number, the minute. Even the hops and the unrolling run on the season's clock. It's proved
-that a moment holds just the events up to it, and that a jump within the season lands on its minute.
-That the picture matches is only tested, in four ways:
+from the minute and the list of tries, which keeps no outcomes. Even the hops and the unrolling run on
+the season's clock. It's proved that a moment holds just the events up to it, and that a jump within
+the season lands on its minute. That the picture matches is only tested, in five ways:
 
 - A page test plays, jumps and rewinds to four moments, and compares the words and where everything is.
+- Two more make and remove tries, and compare the page with its link's.
 - Another scrolls the log, reaches one moment in six ways, and compares the layout with its link's.
 - Page tests can't see colors, so test/same_look.mjs compares the built page's pixels, on the real
-  clock. It tries three moments, on a wide light screen and a narrow dark one, and also fails if
-  anything there has a transition or an animation.
+  clock. It takes four moments, one with tries, on a wide light screen and a narrow dark one, and
+  also fails if anything there has a transition or an animation.
 - A test reads the project's style sheets, and fails if any rule has one.
 
 **No server reads "Up to date" while its site's renewal is blocked.** From a failed validation until
@@ -120,14 +138,15 @@ a server which is only waiting its turn keeps "Not yet". "Due now" is boxed and 
 
 ## What stays in sight
 
-These are only tested.
+These hold with any tries, and are only tested.
 
 - In any window of at least 1024 by 720, all five lanes, every perched or fallen owl, the chapter and
-  the controls are in sight together with no scrolling, with or without a card. The days are squeezed
-  to make room, and the owls aren't: their words are at least 9.5 pixels there.
+  the controls are in sight together with no scrolling, and so are an open card's buttons. The days
+  are squeezed to make room, and the owls aren't: their words are at least 9.5 pixels there.
 - At 900 pixels or narrower, a card floats over the stage. When it opens, by a tap, a link or "Show
   me", the page scrolls so that its owl is wholly in sight above it, even at 375 by 560 or 667 by 375.
-  A card that doesn't fit scrolls. Turning the phone brings the owl back into sight too.
+  A card that doesn't fit scrolls. Turning the phone brings the owl back into sight too, and so does
+  adding or removing a try. The page follows the hop after "Reload now".
 - No perched or fallen owl covers any of an expiry date, or of a failed validation's cross.
 
 ## Where the brief was silent
@@ -142,8 +161,18 @@ These are only tested.
   an owl that has spread its wings already shows its new days. Stepping to an event stops once its
   motion is over.
 - 1× is 18 hours a second. From a server's last day until it has landed, that drops to a third.
-- The log scrolls back to its latest line at each new event, each pause or jump, and when a card opens
-  or closes. As the time changes, the page and the card stay where they've been scrolled to.
+- The log scrolls back to its latest line at each new event, each pause or jump, each change to the
+  tries, and when a card opens or closes. As the time changes, the page and the card stay where
+  they've been scrolled to, except for the hop after "Reload now" on a phone.
+- The six hours after "Reload now" don't count as playing, so they run through the start of any
+  chapter, even "Your turn". They stop at the season's end, which can leave an owl in midair.
+- A server that moves in the very minute of its expiry was never down, and counts as saved.
+- A refused try doesn't pause the replay. A fix from before a failure doesn't prevent it.
+- "Your tries" opens from the masthead, or on a phone from the card too, and pauses the replay. The
+  keys still move the time while it's open. It closes when its last try is removed. A try that's still
+  ahead shows no outcome, but its site counts as touched.
+- A link's tries are put in the order of time if they aren't already. If its own minute is damaged
+  and it has tries, it opens at the start with none, and says so.
 - In a window narrower than 1024 pixels, a stage under 800 keeps today in the middle, and slides the
   ribbons past it.
 
@@ -155,7 +184,8 @@ look at pixels and colors, and proofs/ is kept by `stet prove`.
 | Files | What they hold |
 |-|-|
 | sites, replay, diagnosis, progress, playhead | The rules, and their claims |
-| history | What the events mean, for the claims to judge the code by |
+| tries, causes, rerun, comparison | The list of tries, what comes of them, and what they've changed |
+| history, weaving | What the events and the tries mean, for the claims to judge the code by |
 | season, story | The invented events, and the narration |
 | camera, layout, pace | Where things are, and how fast they go |
 | calendar, checklist, journal, bookmark | Times, cards, the log and links, as text |
@@ -164,6 +194,7 @@ look at pixels and colors, and proofs/ is kept by `stet prove`.
 
 The stage has room for four servers and one renewal in each site, and tests hold the season to that.
 
-Of Stet's parts it uses the look, icons, dialog, toasts, tooltips, shortcuts and code_view. It leaves
-out data_table, since the log is a feed of buttons in one fixed order and has no columns, and
-zoomable, since the stage lays itself out for the window and a drag on its ruler moves the time.
+Of Stet's parts it uses the look, icons, dialog, toasts, tooltips, shortcuts and code_view, and
+data_table for the comparison. The log and the list of tries don't use data_table, since each is a
+feed in one fixed order and has no columns. It leaves out zoomable, since the stage lays itself out
+for the window and a drag on its ruler moves the time.

@@ -57,7 +57,7 @@ test "the card's ticks, crosses and colors agree with its words" {
   expect tab.count(css(".inspector.is-straggling")) == 1
 
   // The Close button has the same cross.
-  cross = tab.attribute(css(".inspector header path"), "d")
+  cross = tab.attribute(css("[aria-label=Close] path"), "d")
   expect tab.attribute(css(".is-{mark} .mark path"), "d") == cross
   expect tab.attribute(css(".is-done .mark path"), "d") != cross
   expect tab.count(css(".is-pending .mark path")) == 0
@@ -65,7 +65,7 @@ test "the card's ticks, crosses and colors agree with its words" {
 
 test "a step that's due has a sign of its own, so it can be told without color" {
   tab = inspecting("mx-2", april(9, 21))
-  signs = [".is-due .mark", ".check:first-child .mark", ".inspector header"].map(
+  signs = [".is-due .mark", ".check:first-child .mark", "[aria-label=Close]"].map(
     part => tab.attribute(css("{part} path:first-child"), "d")
   )
   expect signs[0] is not none and not signs[1..].has(signs[0])

@@ -13,6 +13,15 @@ validation, one has a near miss, one has an outage, and one is left for the audi
 It's written in Stet, needs Node 22.15 or later to build, and has no server. Stet's pages are
 experimental, and this one has only been tried in Chromium.
 
+## A question for the owner
+
+**Is it right that "Your last try" goes by the season's clock?** The ticket asks for the try made most
+recently, kept until the next one. But a moment has to look the same however it's reached, and a link
+lists tries by time, so it can't say which of two minutes was tried first. That rule was kept. It only
+shows when a server has tries at different minutes, and you rewind past one, or go forward past one
+that you made earlier. The line then tells of the last one up to the minute showing. Following the
+order of the presses would need links to carry that order.
+
 ## Using it
 
 - **Play** the season, which takes about a minute and a half at 1×. To talk over it, turn on
@@ -20,7 +29,8 @@ experimental, and this one has only been tried in Chromium.
 - **K** plays or pauses whichever control has the focus, unless the Guide is open. Holding it counts
   once. Space does the same, except that it presses a button or a switch that has the focus.
 - **Scrub** with the slider, or drag today's flag. Step by event or by chapter, or press a line of
-  the log to go back to it. Each of these pauses the replay.
+  the log to go back to it. Each of these pauses the replay. Stepping by event stops at "Your turn"
+  too, in both directions.
 - **Tap an owl** to pause and see which step it missed, what's on its disk and what its visitors get.
 - **Try a fix** with the buttons on its card, and see what that changed under **Your tries**.
 - **Link to this moment** copies an address that opens at the same minute and server, with the same
@@ -39,6 +49,13 @@ first, and then your tries in the order made. A try with nothing to do is harmle
 server, for the same reason, until the season's own success at it. Meanwhile the card offers "Fix the
 cause", which ends that, but copies and reloads nothing. An outcome always follows from what came
 before, so adding or removing an earlier try can change a later one's.
+
+**Your last try** is a line under a card's buttons. It gives the time of that server's last try up to
+the minute showing, and what came of it in the words of "Your tries". So it tells of each press at
+once, and a refused try or one of the season's events never replaces it. It's red when the log has
+that try in red, and a screen reader announces it. If you rewind to before all of a server's tries, it
+gives the last of them as "Still ahead". A link brings the line with its tries, a try that's removed
+leaves it, and a server with no tries has no line.
 
 **Your tries** lists them all by time, including those still ahead, and removes any one or all. The
 limit is 20, and another is refused with a message. For each site that you've touched, it compares
@@ -141,8 +158,9 @@ a server which is only waiting its turn keeps "Not yet". "Due now" is boxed and 
 These hold with any tries, and are only tested.
 
 - In any window of at least 1024 by 720, all five lanes, every perched or fallen owl, the chapter and
-  the controls are in sight together with no scrolling, and so are an open card's buttons. The days
-  are squeezed to make room, and the owls aren't: their words are at least 9.5 pixels there.
+  the controls are in sight together with no scrolling, and so are an open card's buttons and its
+  "Your last try" line. The days are squeezed to make room, and the owls aren't: their words are at
+  least 9.5 pixels there. The line never moves the buttons by appearing.
 - At 900 pixels or narrower, a card floats over the stage. When it opens, by a tap, a link or "Show
   me", the page scrolls so that its owl is wholly in sight above it, even at 375 by 560 or 667 by 375.
   A card that doesn't fit scrolls. Turning the phone brings the owl back into sight too, and so does

@@ -7,6 +7,7 @@ import ./replay { Event, Snapshot }
 import ./rerun
 import ./season
 import ./sites { certificate_lifetime }
+import ./story { your_turn }
 import ./tries { Tries }
 
 pub data Entry {
@@ -92,8 +93,10 @@ fn stop_for(event: Event) -> Minute {
   }
 }
 
+// Stepping over "Your turn" would give away its answer.
 fn stops(tried: Tries) -> List<Minute> {
-  rerun.at(tried, season.end).flat_map(snapshot => snapshot.events.map(stop_for)).sorted()
+  at_events = rerun.at(tried, season.end).flat_map(snapshot => snapshot.events.map(stop_for))
+  (at_events + [your_turn]).sorted()
 }
 
 pub fn next_stop(tried: Tries, now: Minute) -> Minute {

@@ -19,3 +19,9 @@ test "a reload is logged by what it did, even among others of the same minute" {
   ]
   expect log.map(entry => entry.is_trouble) == [false, false, true, false, false, false]
 }
+
+test "Your turn is one stop, even with a try in that minute or a hop across it" {
+  tried = helpers.spelled("80600.reload.cdn-4,80640.copy.cdn-4")
+  expect [71460, 80639, 80640].map(now => next_stop(tried, now)) == [80640, 80640, 80960]
+  expect [80960, 80641, 80640].map(now => previous_stop(tried, now)) == [80640, 80640, 71460]
+}

@@ -83,3 +83,17 @@ test "stepping stops at her tries too, in both directions" {
     expect today(tab) == time
   }
 }
+
+test "stepping stops at Your turn, in both directions, by the buttons and by their keys" {
+  tab = open_tab("/#71460")
+  uses_keys = each(false, true)
+  for (button, shortcut, time, chapter) in [
+    ("Next event", ".", "Mon Apr 26, 00:00", "Your turn"),
+    ("Next event", ".", "Sat May 1, 00:00", "Thursday: down"),
+    ("Previous event", ",", "Mon Apr 26, 00:00", "Your turn"),
+    ("Previous event", ",", "Mon Apr 19, 15:00", "One reload"),
+  ] {
+    if uses_keys { tab.press(shortcut) } else { tab.click(button) }
+    expect today(tab) == time and tab.texts(css(".narrator h2")) == [chapter]
+  }
+}

@@ -25,22 +25,37 @@ pub data Entry {
 pub fn entries(snapshots: [Snapshot]) -> List<Entry> {
   var all = List<Entry>()
   for site, snapshot in snapshots {
-    for number, event in snapshot.events {
-      all.push(Entry {
-        id: "{site}-{number}",
-        site,
-        at: event.at,
-        text: describe(snapshot, number),
-        note: event.note,
-        is_trouble: is_trouble(snapshot, number),
-        stop: stop_for(event),
-        try_number: event.try_number,
-      })
-    }
+    for number in 0..snapshot.events.size { all.push(entry_for(snapshot, site, number)) }
   }
 
   // Within a minute, every site's own events come before the first try.
   all.sorted_by(entry => (entry.at, entry.try_number.map(number => number + 1) else 0)).reversed()
+}
+
+// The log's entry for one of a site's tries. There's none until the replay has reached it.
+pub fn of_try(snapshot: Snapshot, site: Size, try_number: Size) -> Entry? {
+  number = try snapshot.events.find_where(event => event.try_number == try_number)
+  entry_for(snapshot, site, number)
+}
+
+// What came of a try, with the reason if it failed.
+pub fn outcome_text(outcome: Entry?) -> Text {
+  entry = outcome else return "Still ahead."
+  "{entry.text}. {entry.note}".trim()
+}
+
+fn entry_for(snapshot: Snapshot, site: Size, number: Size) -> Entry {
+  event = snapshot.events[number]
+  Entry {
+    id: "{site}-{number}",
+    site,
+    at: event.at,
+    text: describe(snapshot, number),
+    note: event.note,
+    is_trouble: is_trouble(snapshot, number),
+    stop: stop_for(event),
+    try_number: event.try_number,
+  }
 }
 
 fn describe(snapshot: Snapshot, number: Size) -> Text {

@@ -58,6 +58,13 @@ pub fn Tries.have_begun(self, now: Minute) -> Bool {
   @list.first() is some(earliest) and earliest.at <= now
 }
 
+// The position of a server's last try up to this minute, or of its very last if they're all ahead.
+// It can't go by the order of the presses, since a link to the same moment doesn't carry that.
+pub fn Tries.last_on(self, pick: Pick, now: Minute) -> Size? {
+  so_far = @list.find_last_where(tried => tried.pick == pick and tried.at <= now)
+  if so_far is none { @list.find_last_where(tried => tried.pick == pick) } else { so_far }
+}
+
 // As in "80640.copy.cdn-4,80640.reload.cdn-4".
 pub fn Tries.spelling(self) -> Text {
   @list.map(tried => "{tried.at}.{tried.action.name}.{tried.pick.name()}").join(",")

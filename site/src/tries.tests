@@ -37,3 +37,10 @@ test "any tries read back as they were written" (whims: List<Whim>, site: SiteNu
   all = acted_on(whims, site)
   expect parse(all.spelling()) == all
 }
+
+test "a server's last try is the last up to the minute, or its very last if they're all ahead" {
+  all = spelled("5.copy.mx-1,7.copy.mx-2,7.fix.mx-2,9.reload.mx-2,9.copy.web-2")
+  mx_2 = Pick { site: 2, seat: 1 }
+  expect [6, 7, 8, 9, 10].map(now => all.last_on(mx_2, now)) == [3, 2, 2, 3, 3]
+  expect all.last_on(Pick { site: 2, seat: 2 }, 10) is none and Tries().last_on(mx_2, 10) is none
+}

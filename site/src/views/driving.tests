@@ -1,5 +1,5 @@
 // What the page tests share.
-import test_tabs { BoundingBox, BrowserTab, css, open_blank_tab, open_tab }
+import test_tabs { BoundingBox, BrowserTab, css, open_blank_tab, open_tab, wait }
 import ../calendar { Minute, hour }
 
 // Each site has four. They move some owls as early as can be, and cdn-4 only once it has fallen.
@@ -47,5 +47,11 @@ pub fn copy_link(tab: BrowserTab) -> Text? {
 }
 
 pub fn standing(tab: BrowserTab) -> Text { tab.texts(css(".standing > *")).join(", ") }
+
+pub fn reload(tab: BrowserTab) {
+  tab.set_frame_rate(4)
+  tab.click("Reload now")
+  wait(3s)
+}
 
 pub fn marks(tab: BrowserTab) -> List<Text> { tab.texts(css(".check em")) }

@@ -54,7 +54,7 @@ dd { margin: 0; font-size: 13px; font-weight: 700; }
 
 /* A phone on its side has width to spare, so the steps go beside the rest. */
 @media (560px <= width <= 900px) and (max-height: 500px) {
-  .inspector { display: grid; grid-template: auto auto auto 1fr auto / 1fr 1fr; column-gap: 24px; max-width: none; padding-top: 0; }
+  .inspector { display: grid; grid-template: auto auto auto auto 1fr auto / 1fr 1fr; column-gap: 24px; max-width: none; padding-top: 0; }
   .verdict { margin: 0 0 2px; line-height: 1.25; }
   ol { grid-area: 1 / 2 / -1; }
 }

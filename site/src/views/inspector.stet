@@ -7,6 +7,7 @@ import ../player
 import ../replay { Snapshot }
 import ../season { Pick }
 import ../selection
+import ./last_try { LastTry }
 import ./try_buttons { TryButtons }
 import ./try_list { TryListButton }
 
@@ -35,6 +36,7 @@ pub view Inspector(pick: Pick) {
     </p>
     <p class="verdict" role="status">{checklist.verdict(snapshot, seat)}</p>
     <TryButtons pick={pick}/>
+    <LastTry pick={pick}/>
     <ol>
       for check in checklist.checks(snapshot, seat) { <CheckRow check={check}/> }
     </ol>

@@ -1,13 +1,7 @@
-import test_tabs { BrowserTab, css, open_tab, wait }
-import ./driving { copy_link, marks, owl, scrub, standing, today }
+import test_tabs { css, open_tab, wait }
+import ./driving { copy_link, marks, owl, reload, scrub, standing, today }
 
 with test_tabs
-
-fn reload(tab: BrowserTab) {
-  tab.set_frame_rate(4)
-  tab.click("Reload now")
-  wait(3s)
-}
 
 test "a reload alone doesn't save cdn-4" {
   tab = open_tab("/#80640/cdn-4")

@@ -91,9 +91,7 @@ view Row(number: Size, tried: Try, outcome: Entry?) {
     <div>
       <b>{title}</b>
       <small>{moment_text(tried.at)}</small>
-      <p>
-        if outcome is some(entry) { "{entry.text}. {entry.note}" } else { "Still ahead." }
-      </p>
+      <p>{journal.outcome_text(outcome)}</p>
     </div>
     <button
       id="remove-try-{number}"

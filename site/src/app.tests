@@ -140,7 +140,42 @@ test "twenty tries leave the whole replay and a card's buttons in sight on a pro
     expect_in_sight(tab, width, 720, ".owl svg, .narrator, .transport", ".inspector")
     expect_in_sight(tab, width, 720, ".inspector", ".transport")
     expect tab.bounding_boxes(css(".try-buttons button")).all(button => is_within(button, card))
+    expect is_within(tab.bounding_box(css(".last-try p")), card)
   }
+}
+
+// This is the longest line, on one of the longest cards.
+test "on a projector, the last try's line is in sight with the rest, and moves no button" {
+  tab = open_sized(1024, 720, "/#50000/cdn-2")
+  buttons = tab.bounding_boxes(css(".try-buttons button"))
+  expect tab.bounding_box(css(".inspector ol")).y == buttons[0].y + buttons[0].height + 4.0
+  driving.reload(tab)
+  expect tab.bounding_boxes(css(".try-buttons button")) == buttons
+
+  (whole, card) = (tab.bounding_box(css(".page")), tab.bounding_box(css(".inspector")))
+  expect whole.y == 0.0 and whole.height <= 720.0 and tab.count(css(".owl")) == 16
+  expect_in_sight(tab, 1024, 720, ".owl svg, .narrator, .transport", ".inspector")
+  expect_in_sight(tab, 1024, 720, ".inspector", ".transport")
+  expect is_within(tab.bounding_box(css(".last-try p")), card)
+
+  // The card's foot can still be reached, which doesn't move the buttons either.
+  tab.scroll_by(css(".findings"), 0.0, 200.0)
+  expect is_within(tab.bounding_box(css(".inspector dl")), card)
+  expect tab.bounding_boxes(css(".try-buttons button")) == buttons
+}
+
+test "on a phone, the last try's line can be read under the buttons, with its owl in sight" {
+  set_time_limit(120s)
+  (width, height) = each((375, 560), (667, 375), (320, 740))
+  tab = open_sized(width, height, "/#50000/cdn-2")
+  driving.reload(tab)
+  expect_owl_and_card(tab, width, height)
+
+  (card, line) = (tab.bounding_box(css(".inspector")), css(".last-try p"))
+  if not is_within(tab.bounding_box(line), card) { tab.scroll_by(css(".inspector"), 0.0, 60.0) }
+  (buttons, words) = (tab.bounding_box(css(".try-buttons")), tab.bounding_box(line))
+  expect is_within(words, card) and words.y == buttons.y + buttons.height + 4.0
+  expect_owl_and_card(tab, width, height)
 }
 
 test "each of twenty tries can be reached and removed, which leaves the page as its link has it" {

@@ -35,6 +35,13 @@ dl { display: grid; grid-template-columns: 1fr 1fr; gap: 6px; margin: 8px -8px -
 dt { color: inherit; font-size: 11px; font-weight: 400; }
 dd { margin: 0; font-size: 13px; font-weight: 700; }
 
+/* Beside the stage, only what's under the last try scrolls. A scrollbar down the whole card would
+   shift the buttons when that line brought it in. */
+@media (width > 900px) {
+  .inspector { display: flex; flex-direction: column; }
+  .findings { margin: 0 -16px -14px; padding: 0 16px 14px; overflow-y: auto; }
+}
+
 /* With no room beside the stage, the card floats between its owl's ribbon and the controls. */
 @media (max-width: 900px) {
   .inspector {
@@ -56,5 +63,6 @@ dd { margin: 0; font-size: 13px; font-weight: 700; }
 @media (560px <= width <= 900px) and (max-height: 500px) {
   .inspector { display: grid; grid-template: auto auto auto auto 1fr auto / 1fr 1fr; column-gap: 24px; max-width: none; padding-top: 0; }
   .verdict { margin: 0 0 2px; line-height: 1.25; }
+  .findings { display: contents; }
   ol { grid-area: 1 / 2 / -1; }
 }

@@ -37,13 +37,15 @@ pub view Inspector(pick: Pick) {
     <p class="verdict" role="status">{checklist.verdict(snapshot, seat)}</p>
     <TryButtons pick={pick}/>
     <LastTry pick={pick}/>
-    <ol>
-      for check in checklist.checks(snapshot, seat) { <CheckRow check={check}/> }
-    </ol>
-    <dl>
-      <Held label="On its disk" snapshot={snapshot} certificate={server.on_disk}/>
-      <Held label="What visitors get" snapshot={snapshot} certificate={server.serving}/>
-    </dl>
+    <div class="findings">
+      <ol>
+        for check in checklist.checks(snapshot, seat) { <CheckRow check={check}/> }
+      </ol>
+      <dl>
+        <Held label="On its disk" snapshot={snapshot} certificate={server.on_disk}/>
+        <Held label="What visitors get" snapshot={snapshot} certificate={server.serving}/>
+      </dl>
+    </div>
   </section>
 }
 

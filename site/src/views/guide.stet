@@ -46,6 +46,10 @@ pub view Guide(on.close) {
         "is offered after one of the season's copies or reloads has failed. Until the cause is gone, that step fails for you too. A fix copies and reloads nothing."
       </p>
       <p>
+        <b>"Your last try "</b>
+        "is the line under a card's buttons. It says what came of your last try on that server, up to the minute showing, and is red if that failed or reloaded the old file."
+      </p>
+      <p>
         <b>"Your tries "</b>
         "lists up to {tries.limit}, and compares each site with them and without. Adding or removing an earlier one can change what comes of a later one. A link to a moment carries them all."
       </p>

@@ -17,6 +17,7 @@ test "the guide explains tries" {
   for words in [
     "Copy now and Reload now add",
     "Fix the cause is offered",
+    "Your last try is the line under a card's buttons",
     "Your tries lists up to 20",
   ] {
     expect tab.has_text(css(".guide"), words)

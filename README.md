@@ -54,8 +54,8 @@ before, so adding or removing an earlier try can change a later one's.
 the minute showing, and what came of it in the words of "Your tries". So it tells of each press at
 once, and a refused try or one of the season's events never replaces it. It's red when the log has
 that try in red, and a screen reader announces it. If you rewind to before all of a server's tries, it
-gives the last of them as "Still ahead". A link brings the line with its tries, a try that's removed
-leaves it, and a server with no tries has no line.
+gives the last of them as "Still ahead". A link's tries get the line too. Removing a try brings back
+the one before it, and a server with no tries has no line.
 
 **Your tries** lists them all by time, including those still ahead, and removes any one or all. The
 limit is 20, and another is refused with a message. For each site that you've touched, it compares
@@ -117,6 +117,16 @@ just while its step has a cause, with the season's reason. So is when a server h
 and that the list stays in order, takes a try unless it has 20, and loses only the one that's removed.
 The buttons, the six hours after a reload, the comparison and links are only tested.
 
+**A card's last try is its own server's.** It's proved that the try chosen for a card is on that
+server, that there's one just if the server has any, and that it's the last up to the minute showing,
+or the very last if they're all ahead. So is that a new try is the one chosen at its own minute. It's
+also proved that the event found for it is at that try's minute and on its server, and that there's
+none while it's ahead. That the card puts these together is only tested, as are the line's words, its
+color, and that it's a status which changes with each press. No real screen reader has been tried.
+
+**Stepping by event never passes over "Your turn".** That's proved of the minute that's stepped to,
+in both directions and with any tries. The buttons and their keys are only tested.
+
 **The last chapter tells the truth.** It's proved that cdn-4 is called down just while its certificate
 has expired, and otherwise saved just if it moved by the minute of expiry. The chapter's words, and
 which chapters are marked, are only tested. So is that playing pauses at "Your turn".
@@ -160,7 +170,8 @@ These hold with any tries, and are only tested.
 - In any window of at least 1024 by 720, all five lanes, every perched or fallen owl, the chapter and
   the controls are in sight together with no scrolling, and so are an open card's buttons and its
   "Your last try" line. The days are squeezed to make room, and the owls aren't: their words are at
-  least 9.5 pixels there. The line never moves the buttons by appearing.
+  least 9.5 pixels there. The line never moves the buttons by appearing. If a card doesn't fit, the
+  steps and the two boxes scroll under the line.
 - At 900 pixels or narrower, a card floats over the stage. When it opens, by a tap, a link or "Show
   me", the page scrolls so that its owl is wholly in sight above it, even at 375 by 560 or 667 by 375.
   A card that doesn't fit scrolls. Turning the phone brings the owl back into sight too, and so does
@@ -197,7 +208,7 @@ These hold with any tries, and are only tested.
 ## The code
 
 It's all in site/src, with each file's tests and styles beside it. test/ has the scripts that
-look at pixels and colors, and proofs/ is kept by `stet prove`.
+look at pixels, colors and scrollbars, and proofs/ is kept by `stet prove`.
 
 | Files | What they hold |
 |-|-|

@@ -34,6 +34,13 @@ pub fn entries(snapshots: [Snapshot]) -> List<Entry> {
 
 // The log's entry for one of a site's tries. There's none until the replay has reached it.
 pub fn of_try(snapshot: Snapshot, site: Size, try_number: Size) -> Entry? {
+  claim (result is none) == every event in snapshot.events { event.try_number != try_number }
+  claim if result is some(entry) {
+    any number, event in snapshot.events {
+      event.try_number == try_number and entry == entry_for(snapshot, site, number)
+    }
+  }
+
   number = try snapshot.events.find_where(event => event.try_number == try_number)
   entry_for(snapshot, site, number)
 }
@@ -115,9 +122,13 @@ fn stops(tried: Tries) -> List<Minute> {
 }
 
 pub fn next_stop(tried: Tries, now: Minute) -> Minute {
+  claim if now < your_turn { now < result <= your_turn }
+
   stops(tried).first_where(stop => stop > now) else season.end
 }
 
 pub fn previous_stop(tried: Tries, now: Minute) -> Minute {
+  claim if now > your_turn { your_turn <= result < now }
+
   stops(tried).last_where(stop => stop < now) else 0
 }

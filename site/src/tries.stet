@@ -40,6 +40,11 @@ pub fn Tries.add(edit self, tried: Try) -> Bool {
     }
   }
 
+  // Whatever else is in the list, its server's card tells of it at once.
+  claim if result {
+    @last_on(tried.pick, tried.at) is some(number) and @list[number] == tried
+  }
+
   if @list.size >= limit { return false }
   @list.insert(@list.partition_point(other => other.at <= tried.at), tried)
   true
@@ -61,6 +66,19 @@ pub fn Tries.have_begun(self, now: Minute) -> Bool {
 // The position of a server's last try up to this minute, or of its very last if they're all ahead.
 // It can't go by the order of the presses, since a link to the same moment doesn't carry that.
 pub fn Tries.last_on(self, pick: Pick, now: Minute) -> Size? {
+  claim (result is none) == every tried in @list { tried.pick != pick }
+  claim if result is some(number) { number < @list.size and @list[number].pick == pick }
+
+  // It's only one that's still ahead if they all are, and it's the last of its kind.
+  claim if result is some(number) {
+    is_ahead = @list[number].at > now
+    every i, other in @list {
+      if other.pick == pick {
+        if is_ahead { other.at > now and i <= number } else { other.at > now or i <= number }
+      }
+    }
+  }
+
   so_far = @list.find_last_where(tried => tried.pick == pick and tried.at <= now)
   if so_far is none { @list.find_last_where(tried => tried.pick == pick) } else { so_far }
 }

@@ -161,6 +161,50 @@ pub proof fn holds_so_far(events: [Event], own: [Event], list: [Try], site: Size
   }
 }
 
+// The harm is a card that finds another server's event, or one of the season's, by its try's
+// number.
+pub proof fn a_try_is_found_by_its_number(
+  snapshot: Snapshot,
+  all: Tries,
+  number: Size,
+  now: Minute,
+) {
+  require number < all.list.size, shows(snapshot, all, all.list[number].pick.site, now)
+
+  spec tried = all.list[number]
+  claim (any event in snapshot.events { event.try_number == number }) == (tried.at <= now)
+  claim every event in snapshot.events {
+    if event.try_number == number {
+      event.at == tried.at and event.step.seat() == tried.pick.seat
+    }
+  }
+
+  own = happened(season.scripts[tried.pick.site].events, now)
+  one_fewer_so_far(all.list, all.list[..number] + all.list[number + 1..], number, now)
+  numbers_its_tries(snapshot.events, own, made(all.list, now), tried.pick.site, number)
+}
+
+proof fn numbers_its_tries(events: [Event], own: [Event], list: [Try], site: Size, number: Size) {
+  require is_woven(events, own, list, site), every event in own { event.try_number is none }
+
+  claim (any event in events { event.try_number == number })
+    == (number < list.size and list[number].pick.site == site)
+  claim every event in events {
+    if event.try_number == number {
+      event.at == list[number].at and event.step.seat() == list[number].pick.seat
+    }
+  }
+
+  last = list.last() else return
+  if ends_later(own, last) {
+    numbers_its_tries(events[..events.size - 1], own[..own.size - 1], list, site, number)
+  } else if last.pick.site != site {
+    numbers_its_tries(events, own, list[..list.size - 1], site, number)
+  } else {
+    numbers_its_tries(events[..events.size - 1], own, list[..list.size - 1], site, number)
+  }
+}
+
 proof fn has_one_weave(events: [Event], rival: [Event], own: [Event], list: [Try], site: Size) {
   require is_woven(events, own, list, site), is_woven(rival, own, list, site)
 

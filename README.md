@@ -72,96 +72,116 @@ or for an unknown server, it opens with none and says so.
 
 ## Its rules
 
-The proofs cover any season, and so this one with any tries. Those about tries themselves cover any
-tries in this season. They say nothing of a call that panics. That a season's events are in the order
-of time, and name servers that exist, is checked as the page is built, and again whenever tries are
-put among them. The proofs stop at the values that the views are given. How those are drawn, and how a
-date is written, are only tested.
+Each rule says what's proved of it, and what's only tested. These limits apply to them all:
 
-**A server's time left comes from the certificate that it's serving.** That's proved, of the count in
-minutes and of its rounding. So is that a server is down exactly when that certificate has expired,
-that "Actually served" is the least that any of a site's servers has, and that "On paper" is the
-newest certificate's.
+- The proofs are about what the page works out. Handing them the right minute, server and tries is
+  only tested, and so is showing their answers: the drawing, the colors, the buttons and keys, how
+  dates are written, and the spelling of labels such as "Missed" and "Up to date".
+- The proofs about tries cover any tries in this season. The rest cover any season.
+- They don't rule out a crash. That a season's events are in the order of time, and name servers that
+  exist, is checked as the page is built, and again whenever tries are put among them.
 
-**A server moves only when it reloads with the new file.** It's proved that at any moment a server is
-serving whatever was on its disk at its last successful reload, and that its disk has whatever was
-newest at its last successful copy. So it has left its first certificate exactly when there's been an
-issue, a copy and a reload, in that order.
+**A server's time left comes from the certificate that it's serving.**
 
-**An owl perches on the ribbon that it's serving.** It's proved that an owl is in the air for just the
-six hours after each of its own reloads, failed or not, and is otherwise at that ribbon's level. It's
-also proved that its middle is between the ribbon's ends, once the ribbon is six hours old. That part
-covers up to four servers, a stage of 200 to 10,000 pixels, and dates within nine years of the season.
-For up to 100 renewals, no hop rises to a later ribbon than its server is serving, which is proved
-too. The rest of a hop's path, that it has no jump when another reload comes in mid-hop, that owls
-stay in sight and don't overlap, and that a ribbon's end lines up with today's line as it expires, are
-only tested.
+- Proved: the time left, and its rounding. A server is down exactly when that certificate has expired.
+  "Actually served" is the least that any of a site's servers has, and "On paper" is the newest
+  certificate's.
 
-**A renewal is finished only when its last server has moved.** It's proved to be called finished
-exactly when a new certificate was issued and every server is serving the newest, and to be dated by
-the reload that moved the last one. The four totals are proved. So is that a ribbon isn't written off
-while a server is on it, that its time to spare, or its outage, is measured when the last one left,
-and that it has neither if nobody served it. While any server is behind, its lane is proved to say
-"Unfinished", and how many have moved. Before an issue, which stage the renewal is at is proved, and
-the words for it are only tested. "Finished" comes at the last server's reload, and doesn't wait for
-its owl to land.
+**A server moves only when it reloads with the new file.**
 
-**A try does no harm.** Take any tries, and the same ones but for one. It's proved that before that
-try's minute both have the same events, that every other server always has the same file and
-certificate in both, and that no server ever has less time with it than without. That includes
-whatever it does to the outcomes of later tries.
+- Proved: it serves whatever was on its disk at its last successful reload, and its disk has whatever
+  was newest at its last successful copy. So it has left its first certificate exactly when there's
+  been an issue, a copy and a reload, in that order.
 
-**A try's outcome follows from what came before.** It's proved that a moment has all of the season's
-events so far, one for each try so far, and no others, in the order given above, and that a try fails
-just while its step has a cause, with the season's reason. So is when a server has a cause to fix,
-and that the list stays in order, takes a try unless it has 20, and loses only the one that's removed.
-The buttons, the six hours after a reload, the comparison and links are only tested.
+**An owl perches on the ribbon that it's serving.**
 
-**A card's last try is its own server's.** It's proved that the try chosen for a card is on that
-server, that there's one just if the server has any, and that it's the last up to the minute showing,
-or the very last if they're all ahead. So is that a new try is the one chosen at its own minute. It's
-also proved that the event found for it is at that try's minute and on its server, and that there's
-none while it's ahead. That the card puts these together is only tested, as are the line's words, its
-color, and that it's a status which changes with each press. No real screen reader has been tried.
+- Proved: it's in the air for just the six hours after each of its own reloads, failed or not.
+  Otherwise it's level with that ribbon, and between its ends once the ribbon is six hours old. No hop
+  rises to a later ribbon. This covers up to four servers and 100 renewals in a site, a stage of 200
+  to 10,000 pixels, and dates within nine years of the season.
+- Only tested: the rest of a hop's path, which stays smooth if another reload comes in mid-hop. Owls
+  stay in sight and don't overlap. A ribbon's end meets today's line as it expires.
 
-**Stepping by event never passes over "Your turn".** That's proved of the minute that's stepped to,
-in both directions and with any tries. The buttons and their keys are only tested.
+**A renewal is finished only when its last server has moved.** That's at the server's reload, and
+doesn't wait for its owl to land.
 
-**The last chapter tells the truth.** It's proved that cdn-4 is called down just while its certificate
-has expired, and otherwise saved just if it moved by the minute of expiry. The chapter's words, and
-which chapters are marked, are only tested. So is that playing pauses at "Your turn".
+- Proved: it's "Finished" exactly when a new certificate was issued and every server is serving the
+  newest, and is dated by the reload that moved the last one. While any server is behind, its lane says
+  "Unfinished", and how many have moved. Before an issue, it's at the right stage: not started,
+  validating or failed. The four totals are right.
+- Also proved: a ribbon isn't written off while a server is on it. Its time to spare, or its outage, is
+  measured when the last one left, and it has neither if nobody served it.
 
-**A moment looks the same however it's reached.** All that's shown of the season is worked out afresh
-from the minute and the list of tries, which keeps no outcomes. Even the hops and the unrolling run on
-the season's clock. It's proved that a moment holds just the events up to it, and that a jump within
-the season lands on its minute. That the picture matches is only tested, in five ways:
+**No server reads "Up to date" while its site's renewal is blocked.**
 
-- A page test plays, jumps and rewinds to four moments, and compares the words and where everything is.
-- Two more make and remove tries, and compare the page with its link's.
-- Another scrolls the log, reaches one moment in six ways, and compares the layout with its link's.
-- Page tests can't see colors, so test/same_look.mjs compares the built page's pixels, on the real
-  clock. It takes four moments, one with tries, on a wide light screen and a narrow dark one, and
-  also fails if anything there has a transition or an animation.
-- A test reads the project's style sheets, and fails if any rule has one.
+- Proved: from a failed validation until the next issue, retries included, it's "Renewal blocked"
+  instead. "Under a week left" and "Down" still come first, and a block doesn't make a straggler.
+- Only tested: a card's time left and its label are green just when it's up to date.
 
-**No server reads "Up to date" while its site's renewal is blocked.** From a failed validation until
-the next issue, retries included, "Renewal blocked" takes the place of those words. "Under a week
-left" and "Down" still come first, and a block doesn't make a straggler. Which of these a server gets
-is proved. Their spelling is only tested, and so is that a card's time left and its label are green
-just when it's up to date.
+**The card blames the right step.** It looks only at the latest renewal, so "No copy was ever
+attempted" and "Nothing has told it to reload" ignore anything from before that was issued.
 
-**The card blames the right step.** Each step's mark is proved against the events, and so are its
-words, with the event whose time and note they give. So is which advice is at the top, and who counts
-as a straggler. All three steps are done exactly when the server is serving the latest renewal's
-certificate, and no step is blamed unless those before it are done. The advice's full wording and the
-two boxes at the card's foot are only tested. So is the log, though what it finds that each reload
-did is proved.
+- Proved: who counts as a straggler, which advice is at the top, and each step's mark, with the time
+  and reason under it. All three steps are done exactly when the server is serving that renewal's
+  certificate. No step is blamed unless those before it are done.
+- Only tested: the advice's full wording, and the two boxes at the card's foot.
 
-**Every straggler's card marks exactly one step** "Failed", "Missed" or "Due now", and it's the first
-that isn't done. That's proved, whether or not the server is down. So is that a straggler's reload is
-"Due now" from when it has the new file until that reload is done, has failed or is missed, and that
-a server which is only waiting its turn keeps "Not yet". "Due now" is boxed and has an arrow, where
-"Missed" has a cross. The arrow and the cross are only tested.
+**Every straggler's card marks exactly one step** "Failed", "Missed" or "Due now".
+
+- Proved: it's the first step that isn't done, whether or not the server is down. A straggler's reload
+  is "Due now" from when it has the new file until that reload is done, has failed or is missed. A
+  server that's only waiting its turn keeps "Not yet".
+- Only tested: "Due now" is boxed and has an arrow, where "Missed" has a cross.
+
+**The log says what each event did.**
+
+- Proved: whether a reload moved its server, read the old file or had nothing new.
+- Only tested: which lines the log has, their order and their words.
+
+**A try does no harm.**
+
+- Proved: adding a try changes no event before its minute, changes no other server's file or
+  certificate, and leaves no server with less time. That holds even if it changes how later tries
+  turn out.
+
+**A try's outcome follows from what came before.**
+
+- Proved: a site has all of its own events so far, one for each of its tries so far, and no others.
+  Within a minute its own come first, and then the tries in the order made. A try fails just while its
+  step has a cause, and gives the season's reason. A server needs a fix just while it has such a cause.
+- Also proved: the list stays in order, takes a try unless it has 20, and loses only the one that's
+  removed.
+- Only tested: the six hours after a reload, the comparison with and without tries, and links.
+
+**A card's last try is its own server's.**
+
+- Proved: the try chosen is that server's last up to the minute showing, or its very last if they're
+  all ahead. There's none just if it has no tries. A new try is the one chosen at its own minute. The
+  event found for it is on that server at that minute, and there's none while it's ahead.
+- Only tested: the line that's made from these, and that it's marked for a screen reader to announce
+  at each press. No real screen reader has been tried.
+
+**Stepping by event never passes over "Your turn".**
+
+- Proved: that holds in both directions, with any tries.
+- Only tested: stepping also stops at each event, and playing pauses at "Your turn".
+
+**The last chapter tells what became of cdn-4.**
+
+- Proved: which ending applies. It's down just while the certificate that it serves has expired.
+  Otherwise it was saved if it moved by the minute of expiry, and came back if it didn't.
+- Only tested: the chapter has that ending's words, and the right chapters are marked "In the original
+  season".
+
+**A moment looks the same however it's reached.** All that's shown of the season, even a hop, is
+worked out afresh from the minute and the list of tries. How far the page or a card has been scrolled
+isn't part of a moment.
+
+- Proved: a moment holds just the events up to it, and a jump to a minute of the season lands there.
+- Only tested: the picture matches. Page tests play, jump, rewind, scroll the log, and make and remove
+  tries, and then compare the words and the layout. test/same_look.mjs compares the built page's
+  pixels at four moments, on a wide light screen and a narrow dark one. That script and a test of the
+  style sheets also fail on any CSS transition or animation.
 
 ## What stays in sight
 

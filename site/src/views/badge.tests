@@ -1,7 +1,7 @@
 import test_tabs { BrowserTab, css, open_tab }
 import ../calendar { april, hour, march }
 import ../season
-import ./driving { open_at, open_sized, owl, scrub, twenty_tries }
+import ./driving { open_at, open_sized, owl, scrub, standing, today, twenty_tries }
 
 with test_tabs
 
@@ -56,6 +56,41 @@ test "a hopping badge is drawn between the two ribbons, and alone has its wings 
   expect tops[0] < tops[1] < tops[2]
   expect tab.texts(css(".is-airborne .name")) == ["shop-2"]
   expect tab.texts(css(".owl:has(.wings) .name")) == ["shop-2"]
+}
+
+test "a rescue at the season's end lands at once, whether it's pressed or linked" {
+  is_linked = each(false, true)
+  rescue = if is_linked { "/87840.copy.cdn-4,87840.reload.cdn-4" } else { "" }
+  tab = open_sized(1280, 720, "/#87840/cdn-4{rescue}")
+  if not is_linked {
+    for pressed in ["Copy now", "Reload now"] { tab.click(pressed) }
+  }
+
+  expect today(tab) == "Sat May 1, 00:00" and standing(tab) == "58 days left, Up to date"
+  expect ribbon_under(tab, "cdn-4") == 1 and tab.count(css(".wings")) == 0
+  expect tab.bounding_boxes(css(".site-4 .owl"))
+    .all(box => box.y == tab.bounding_box(owl("cdn-4")).y)
+  expect tab.texts(css(".site-4 :is(.expiry, .ending)"))
+    == ["expired Apr 29", "down for 45 h", "expires Jun 28"]
+}
+
+test "a hop in the season's last six hours lands at its end, and an earlier one takes all six" {
+  (at, flying, landed) = each((87700, 87770, 87840), (80640, 80999, 81000))
+  rescue = "{at}.copy.cdn-4,{at}.reload.cdn-4"
+  tab = open_sized(1280, 720, "/#{flying}//{rescue}")
+  expect tab.texts(css(".owl:has(.wings) .name")) == ["cdn-4"]
+  tab.visit("/#{landed}//{rescue}")
+  expect tab.count(css(".wings")) == 0 and ribbon_under(tab, "cdn-4") == 1
+}
+
+test "a reload that achieves nothing at the season's end leaves its owl just as it was" {
+  (name, words) = each(("cdn-4", "Expired, Down"), ("web-1", "30 days left, Up to date"))
+  tab = open_sized(1280, 720, "/#87840/{name}")
+  drawing = css("[data-server={name}] *")
+  before = tab.bounding_boxes(drawing)
+  tab.click("Reload now")
+  expect tab.has_text(css(".last-try"), "{name} reloaded") and standing(tab) == words
+  expect tab.bounding_boxes(drawing) == before
 }
 
 test "a straggler holds a file only if its copy arrived" {

@@ -3,6 +3,7 @@
 import ./calendar { Minute, hour }
 import ./camera { Camera, is_usual_time, spacing }
 import ./replay { Snapshot }
+import ./season
 import ./sites { Certificate }
 
 pub const unroll_time = 12 * hour
@@ -79,6 +80,9 @@ pub fn pose(snapshot: Snapshot, seat: Size, camera: Camera) -> Pose {
   // The harm is a hop that looks as if it worked. None gets near a later ribbon than it serves.
   // The limit on renewals only keeps rounding small.
   claim if served <= 100 { result.level <= F64(served) + 0.6 }
+
+  // Another is a hop that can never finish, because the time can go no further.
+  claim if snapshot.now == season.end { not result.is_airborne }
 
   serving = snapshot.site.servers[seat].serving
   perched = Pose { x: perch_x(snapshot, seat, serving, camera), level: F64(serving) }

@@ -95,12 +95,14 @@ Each rule says what's proved of it, and what's only tested. These limits apply t
 
 **An owl perches on the ribbon that it's serving.**
 
-- Proved: it's in the air for just the six hours after each of its own reloads, failed or not.
-  Otherwise it's level with that ribbon, and between its ends once the ribbon is six hours old. No hop
-  rises to a later ribbon. This covers up to four servers and 100 renewals in a site, a stage of 200
-  to 10,000 pixels, and dates within nine years of the season.
-- Only tested: the rest of a hop's path, which stays smooth if another reload comes in mid-hop. Owls
-  stay in sight and don't overlap. A ribbon's end meets today's line as it expires.
+- Proved: it's in the air for just the six hours after each of its own reloads, failed or not, or until
+  the season's end if that's sooner. So no owl is in the air at the end, with any tries. Otherwise it's
+  level with that ribbon, and between its ends once the ribbon is six hours old. No hop rises to a
+  later ribbon. This covers up to four servers and 100 renewals in a site, a stage of 200 to 10,000
+  pixels, and dates within nine years of the season.
+- Only tested: the rest of a hop's path, which is the same for a quicker one, and stays smooth if
+  another reload comes in mid-hop. Owls stay in sight and don't overlap, and one whose certificate has
+  expired is drawn fallen. A ribbon's end meets today's line as it expires.
 
 **A renewal is finished only when its last server has moved.** That's at the server's reload, and
 doesn't wait for its owl to land.
@@ -206,15 +208,16 @@ These hold with any tries, and are only tested.
 - A card is about the latest certificate to be issued. A step that hasn't been tried is "Missed" from
   two days after that, but a reload isn't until the file has been on the disk for a day. A reload from
   before the file came doesn't count, though the card mentions it.
-- A hop starts at the reload and lasts six hours of the season. The figures change at the reload, so
-  an owl that has spread its wings already shows its new days. Stepping to an event stops once its
-  motion is over.
+- A hop starts at the reload and lasts six hours of the season. One that begins in the last six hours
+  is quicker, and lands at the season's end. One that begins at the end lands at once. The figures
+  change at the reload, so an owl that has spread its wings already shows its new days. Stepping to an
+  event stops once its motion is over.
 - 1× is 18 hours a second. From a server's last day until it has landed, that drops to a third.
 - The log scrolls back to its latest line at each new event, each pause or jump, each change to the
   tries, and when a card opens or closes. As the time changes, the page and the card stay where
   they've been scrolled to, except for the hop after "Reload now" on a phone.
 - The six hours after "Reload now" don't count as playing, so they run through the start of any
-  chapter, even "Your turn". They stop at the season's end, which can leave an owl in midair.
+  chapter, even "Your turn". They stop at the season's end.
 - A server that moves in the very minute of its expiry was never down, and counts as saved.
 - A refused try doesn't pause the replay. A fix from before a failure doesn't prevent it.
 - "Your tries" opens from the masthead, or on a phone from the card too, and pauses the replay. The

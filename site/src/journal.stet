@@ -2,7 +2,7 @@
 import ./calendar { Minute, date_text }
 import ./causes
 import ./history
-import ./layout { hop_time, unroll_time }
+import ./layout { unroll_time }
 import ./replay { Event, Snapshot }
 import ./rerun
 import ./season
@@ -110,7 +110,7 @@ fn reload_outcome(before: [Event], seat: Size) -> Outcome {
 fn stop_for(event: Event) -> Minute {
   match event.step {
     :issued => event.at + unroll_time
-    :reloaded(_) | :reload_failed(_) => event.at + hop_time
+    :reloaded(_) | :reload_failed(_) => layout.landing(event.at)
     else => event.at
   }
 }

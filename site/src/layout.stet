@@ -9,6 +9,9 @@ import ./sites { Certificate }
 pub const unroll_time = 12 * hour
 pub const hop_time = 6 * hour
 
+// A hop that the season's end would cut short is quicker, and lands then.
+pub fn landing(takeoff: Minute) -> Minute { min(takeoff + hop_time, season.end) }
+
 // What the proofs about pixels cover.
 spec fn fits_stage(snapshot: Snapshot, camera: Camera) -> Bool {
   camera.is_usual()
@@ -65,10 +68,12 @@ pub data Pose { x: F64, level: F64, is_airborne: Bool = false }
 pub fn pose(snapshot: Snapshot, seat: Size, camera: Camera) -> Pose {
   spec served = snapshot.site.servers[seat].serving
 
-  // A badge is in the air for just the six hours after each of its own reloads.
+  // A badge is in the air for just the six hours after each of its own reloads, or for as much of
+  // them as the season has left.
   claim result.is_airborne == any event in snapshot.events {
     (event.step == :reloaded(seat) or event.step == :reload_failed(seat))
       and snapshot.now < event.at + 6 * hour
+      and snapshot.now < season.end
   }
 
   // Otherwise it's on the ribbon that it serves: at that one's level, and between its ends.
@@ -89,13 +94,13 @@ pub fn pose(snapshot: Snapshot, seat: Size, camera: Camera) -> Pose {
   reload = snapshot.events.last_where(
     event => event.step == :reloaded(seat) or event.step == :reload_failed(seat)
   ) else return perched
-  if snapshot.now - reload.at >= hop_time { return perched }
+  if snapshot.now >= landing(reload.at) { return perched }
 
   // Any reload makes a badge jump. If it achieved nothing, the badge lands where it was.
   // Only the one that moved it carries it across, so that another in mid-hop doesn't set it back.
   crossing = snapshot.moves.last_where(move => move.seat == seat)
   from = crossing?.from else serving
-  done = progress(crossing?.at else reload.at, hop_time, snapshot.now)
+  done = hop_progress(crossing?.at else reload.at, snapshot.now)
   Pose {
     x: between(perch_x(snapshot, seat, from, camera), perched.x, done),
     level: between(F64(from), perched.level, done) + lift(snapshot, seat),
@@ -112,7 +117,7 @@ fn lift(snapshot: Snapshot, seat: Size) -> F64 {
     invariant 0 <= highest <= hop_time * hop_time / 4
 
     if event.step != :reloaded(seat) and event.step != :reload_failed(seat) { continue }
-    flown = min(snapshot.now - event.at, hop_time)
+    flown = minutes_flown(event.at, snapshot.now)
     highest = max(highest, flown * (hop_time - flown))
   }
 
@@ -162,10 +167,23 @@ fn places_ahead(snapshot: Snapshot, seat: Size, certificate: Size) -> F64 {
     invariant if snapshot.site.servers.size <= 4 { 0.0 <= places <= 1.1 * F64(other) }
 
     hop = snapshot.moves.last_where(move => move.seat == other and move.from == certificate)
-    places += if hop is some(move) { 1.0 - progress(move.at, hop_time, snapshot.now) } else { 1.0 }
+    places += if hop is some(move) { 1.0 - hop_progress(move.at, snapshot.now) } else { 1.0 }
   }
 
   places
+}
+
+// How far a hop has got, as the minutes that one of the usual length would take to get there.
+fn minutes_flown(takeoff: Minute, now: Minute) -> Int {
+  require takeoff <= now
+  claim 0 <= result <= hop_time
+
+  if now >= landing(takeoff) { return hop_time }
+  (now - takeoff) * hop_time / (landing(takeoff) - takeoff)
+}
+
+fn hop_progress(takeoff: Minute, now: Minute) -> F64 {
+  progress(0, hop_time, minutes_flown(takeoff, now))
 }
 
 // From 0 when a motion starts, to 1 when it's over.

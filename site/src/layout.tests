@@ -1,6 +1,6 @@
 import ./calendar { day }
 import ./helpers { SiteNumber, Whim, acted_on, pair_with, spelled }
-import ./replay { Script }
+import ./replay { Event, Script }
 import ./rerun
 import ./season
 
@@ -89,6 +89,30 @@ test "nor does it when one of the two reloads is the season's" {
       }
     }
   }
+}
+
+test "a hop in the season's last six hours takes the usual path, only quicker" {
+  takeoff = season.end - hop_time / 3
+  (usual, quick) = (rescued_at(86000), rescued_at(takeoff))
+  for flown in 0..=hop_time / 3 {
+    expect pose(quick.at(takeoff + flown), 3, ten_pixels_a_day).level
+      == pose(usual.at(86000 + 3 * flown), 3, ten_pixels_a_day).level
+  }
+}
+
+fn rescued_at(at: Minute) -> Script {
+  rerun.script(spelled("{at}.copy.cdn-4,{at}.reload.cdn-4"), 4)
+}
+
+// The second server's hop frees a place in the queue, so the first is compared too.
+test "however late a hop begins, the season ends with every badge where an early one leaves it" {
+  ends = [86000, season.end - each(0, 1, 140, 359, 360)].map(at => {
+    script = pair_with([(1, :issued), (2, :copied(1))])
+    events = script.events + [Event { at, step: :reloaded(1) }]
+    [0, 1].map(seat => pose(Script { ..script, events }.at(season.end), seat, ten_pixels_a_day))
+  })
+
+  expect ends[1] == ends[0]
 }
 
 test "a straggler closes up to today's line, and is stranded where its ribbon ends" {

@@ -1,7 +1,7 @@
 // The replay's state. All that's shown of the season is derived from `now` and `tried`.
 import ./calendar { Minute }
 import ./journal
-import ./layout { hop_time }
+import ./layout
 import ./pace { Speed }
 import ./playhead { Playhead }
 import ./rerun
@@ -52,7 +52,7 @@ pub fn add_try(action: Action, pick: Pick) -> Bool {
   if not @tried.add(Try { at: @now, action, pick }) { return false }
   pause()
   if action == :reload and @now < season.end {
-    @landing = @now + hop_time
+    @landing = layout.landing(@now)
     @head.play()
   }
 

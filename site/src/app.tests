@@ -126,6 +126,31 @@ test "an owl stays in sight as the phone is turned, and as its card is scrolled 
   expect_owl_and_card(tab, 667, 375)
 }
 
+fn expect_card_top_and_owl(tab: BrowserTab, width: Int, height: Int) {
+  parts = ".inspector :is(h2, [aria-label=Close], .standing, .try-buttons button)"
+  card = tab.bounding_box(css(".inspector"))
+  expect tab.bounding_boxes(css(parts)).all(part => is_within(part, card))
+  expect_in_sight(tab, width, height, parts, ".transport")
+  expect_in_sight(tab, width, height, ".owl[aria-pressed=true] svg", ".inspector, .transport")
+}
+
+test "in a short, wide window, a card's name, days and buttons are in sight with its owl" {
+  set_time_limit(120s)
+  (width, height) = each((901, 430), (932, 430), (960, 540), (1024, 430))
+  tab = open_sized(width, height, "/#80640")
+  tab.click("Show me")
+  expect tab.has_text(css(".inspector h2"), "cdn-4")
+  expect driving.standing(tab) == "3 days left, Under a week left"
+  expect_card_top_and_owl(tab, width, height)
+  tab.click("Copy now")
+  driving.reload(tab)
+  expect driving.standing(tab) == "62 days left, Up to date"
+  expect_card_top_and_owl(tab, width, height)
+  for name in ["web-1", "shop-3"] {
+    expect_card_top_and_owl(open_sized(width, height, "/#50000/{name}"), width, height)
+  }
+}
+
 test "twenty tries leave the whole replay and a card's buttons in sight on a projector" {
   set_time_limit(120s)
   width = each(1024, 1251)

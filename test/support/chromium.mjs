@@ -52,11 +52,13 @@ function connect(browser) {
   }
 }
 
-async function openTab(send, url, { width, height, scheme }) {
+async function openTab(send, url, { width, height, scheme, hasTouch = false }) {
   const { targetId } = await send("Target.createTarget", { url: "about:blank" })
   const { sessionId } = await send("Target.attachToTarget", { targetId, flatten: true })
   const ask = (method, params) => send(method, params, sessionId)
-  await ask("Emulation.setDeviceMetricsOverride", { width, height, deviceScaleFactor: 1, mobile: false })
+  const resize = (width, height) => ask("Emulation.setDeviceMetricsOverride", { width, height, deviceScaleFactor: 1, mobile: hasTouch })
+  await resize(width, height)
+  await ask("Emulation.setTouchEmulationEnabled", { enabled: hasTouch })
   await ask("Emulation.setEmulatedMedia", { features: [{ name: "prefers-color-scheme", value: scheme }] })
   await ask("Page.navigate", { url })
 
@@ -68,6 +70,7 @@ async function openTab(send, url, { width, height, scheme }) {
       if (reply.exceptionDetails) throw new Error(reply.exceptionDetails.exception.description)
       return reply.result.value
     },
+    resize,
     screenshot: async () => Buffer.from((await ask("Page.captureScreenshot", { optimizeForSpeed: true })).data, "base64"),
     close: () => send("Target.closeTarget", { targetId }),
   }

@@ -194,10 +194,13 @@ These hold with any tries, and are only tested.
   "Your last try" line. The days are squeezed to make room, and the owls aren't: their words are at
   least 9.5 pixels there. The line never moves the buttons by appearing. If a card doesn't fit, the
   steps and the two boxes scroll under the line.
-- At 900 pixels or narrower, a card floats over the stage. When it opens, by a tap, a link or "Show
-  me", the page scrolls so that its owl is wholly in sight above it, even at 375 by 560 or 667 by 375.
-  A card that doesn't fit scrolls. Turning the phone brings the owl back into sight too, and so does
-  adding or removing a try. The page follows the hop after "Reload now".
+- In any window of at least 667 by 375, or 320 by 568, a card's name, days and buttons are in sight
+  with its whole owl when it opens, by a tap, a link or "Show me", and after turning the phone. Adding
+  or removing a try brings the owl back into sight too, and the page follows the hop after "Reload now".
+- At 900 pixels or narrower, a card floats over the stage, and the page scrolls so that its owl is
+  above it, even at 375 by 560. In a wider window it's beside the stage, and stays in sight as the page
+  scrolls. If that's 600 high or less, the card takes the chapter's place, and the chapter goes under
+  the stage until it's closed. A card that doesn't fit scrolls.
 - No perched or fallen owl covers any of an expiry date, or of a failed validation's cross.
 
 ## Where the brief was silent
@@ -215,7 +218,7 @@ These hold with any tries, and are only tested.
 - 1× is 18 hours a second. From a server's last day until it has landed, that drops to a third.
 - The log scrolls back to its latest line at each new event, each pause or jump, each change to the
   tries, and when a card opens or closes. As the time changes, the page and the card stay where
-  they've been scrolled to, except for the hop after "Reload now" on a phone.
+  they've been scrolled to, except that the page follows the hop after "Reload now".
 - The six hours after "Reload now" don't count as playing, so they run through the start of any
   chapter, even "Your turn". They stop at the season's end.
 - A server that moves in the very minute of its expiry was never down, and counts as saved.
@@ -231,7 +234,7 @@ These hold with any tries, and are only tested.
 ## The code
 
 It's all in site/src, with each file's tests and styles beside it. test/ has the scripts that
-look at pixels, colors and scrollbars, and proofs/ is kept by `stet prove`.
+look at pixels, colors, scrollbars and what's in sight, and proofs/ is kept by `stet prove`.
 
 | Files | What they hold |
 |-|-|

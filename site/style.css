@@ -52,6 +52,16 @@ main { display: grid; grid-template: "stage story" auto "stage details" 1fr / mi
 /* The stage sets the height, and whatever is beside it scrolls. */
 .details { grid-area: details; display: flex; flex-direction: column; gap: 12px; contain: size; }
 
+/* If the page scrolls, a card stays in sight between the top of the window and the controls. */
+@media (min-width: 901px) {
+  .details.is-inspecting { position: sticky; top: 8px; max-height: calc(100dvh - var(--covered-height)); }
+}
+
+/* Under the story, a card's buttons would be too far below the first lane to be seen with it. */
+@media (min-width: 901px) and (max-height: 600px) {
+  main:has(.is-inspecting) { grid-template-areas: "stage details" "story details"; }
+}
+
 @media (min-width: 901px) and (max-height: 840px) {
   .details.is-inspecting .log { display: none; }
 }

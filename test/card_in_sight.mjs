@@ -15,12 +15,17 @@ async function addHelpers() {
   const all = selector => [...document.querySelectorAll(selector)]
   const box = selector => document.querySelector(selector).getBoundingClientRect()
   const isWithin = (a, b) => b.left <= a.left && a.right <= b.right && b.top <= a.top && a.bottom <= b.bottom
-  const overlap = (a, b) => a.left < b.right && b.left < a.right && a.top < b.bottom && b.top < a.bottom
+  const isUnder = (seen, cover) => {
+    const over = box(cover)
+    const [left, right] = [Math.max(seen.left, over.left), Math.min(seen.right, over.right)]
+    const [top, bottom] = [Math.max(seen.top, over.top), Math.min(seen.bottom, over.bottom)]
+    return left < right && top < bottom && !document.elementFromPoint((left + right) / 2, (top + bottom) / 2).closest(".owl")
+  }
   const hidden = (parts, frame, covers) => all(parts).filter(part => {
     const seen = part.getBoundingClientRect()
     return !isWithin(seen, new DOMRect(0, 0, innerWidth, innerHeight))
       || !isWithin(seen, box(frame))
-      || covers.some(cover => overlap(seen, box(cover)))
+      || covers.some(cover => isUnder(seen, cover))
   })
 
   // A frame's callbacks come before it's painted, so this waits until they've all run.
@@ -91,7 +96,7 @@ await withSite(process.env.SITE, async open => {
         await tab.resize(width, height)
         if (await tab.run(() => !!document.querySelector(".inspector"))) note(await tab.run(afterTurning))
         note(await tab.run(openCards))
-        note(await tab.run(hop, column % 4 < 2 ? "50000/web-1" : "80640/cdn-4/80640.copy.cdn-4"))
+        note(await tab.run(hop, column % 4 < 2 ? "50000/web-3" : "80640/cdn-4/80640.copy.cdn-4"))
       }
     }
 

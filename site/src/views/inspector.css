@@ -36,8 +36,8 @@ dt { color: inherit; font-size: 11px; font-weight: 400; }
 dd { margin: 0; font-size: 13px; font-weight: 700; }
 
 /* Beside the stage, only what's under the last try scrolls. A scrollbar down the whole card would
-   shift the buttons when that line brought it in. */
-@media (width > 900px) {
+   shift the buttons when that line brought it in. A phone on its side has no room for that. */
+@media (width > 900px) and (height > 500px) {
   .inspector { display: flex; flex-direction: column; }
   .findings { margin: 0 -16px -14px; padding: 0 16px 14px; overflow-y: auto; }
 }

@@ -10,9 +10,6 @@ import ./today { Today }
 // From this width up, a window has to show all five lanes at once.
 const projector_width = 1024
 
-// Up to this width, a card floats over the stage, and may leave room for just one row of owls.
-const phone_width = 900
-
 pub view Stage() {
   // The window stands in until the stage is measured, so that a phone starts with its own layout.
   var width = F64(Window.size().0)
@@ -27,21 +24,21 @@ pub view Stage() {
   }
 
   // The lanes' height depends on the width, and a link opens its card before that's been measured.
+  // Turning a phone can change the layout and leave the stage as wide as it was.
   task follow_chosen {
-    restart on @width
+    restart on @width, @window_width
 
     selection.scroll_to_chosen()
   }
 
   task follow_tries {
-    run while @window_width <= phone_width
     restart on player.tried
 
     selection.scroll_to_chosen()
   }
 
   task follow_hop {
-    run while @window_width <= phone_width and player.is_showing_hop
+    run while player.is_showing_hop
     restart on player.now
 
     selection.scroll_to_chosen()

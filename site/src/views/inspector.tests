@@ -37,6 +37,30 @@ test "when mx-2's file arrives, its reload is due, and its earlier one isn't den
   expect marks(tab) == ["Done", "Done", "Done"]
 }
 
+// A step's mark and words, where the first step is 1.
+fn step_at(link: Str, number: Int) -> Text {
+  open_tab("/#{link}").texts(css(".check:nth-child({number}) :is(em, small)")).join(": ")
+}
+
+test "a copy from before the issue is still missed, and the card says why" {
+  expect step_at("80640/cdn-4/30000.copy.cdn-4,41000.copy.cdn-4", 2)
+    == "Missed: Its last copy, Mon Mar 29, 11:20, was before the issue."
+  expect step_at("80640/cdn-4/41939.copy.cdn-4", 2)
+    == "Missed: Its last copy, Tue Mar 30, 02:59, was before the issue."
+  expect [2, 3].map(number => step_at("80640/cdn-4/41940.copy.cdn-4", number))
+    == ["Done: Tue Mar 30, 03:00.", "Missed: Nothing has told it to reload."]
+  for link in ["80640/cdn-4", "80640/cdn-4/41000.copy.cdn-3"] {
+    expect step_at(link, 2) == "Missed: No copy was ever attempted."
+  }
+}
+
+test "so is a reload from before the issue, unless there's a later one to tell of" {
+  expect step_at("69500/shop-3/100.reload.shop-3", 3)
+    == "Missed: Its last reload, Mon Mar 1, 01:40, was before the issue."
+  expect step_at("69500/shop-3/100.reload.shop-3,26000.reload.shop-3", 3)
+    == "Missed: Fri Mar 19, 01:20. It reloaded the old file."
+}
+
 test "servers of one site can each be stuck at a different step" {
   tab = inspecting("cdn-1", april(2, 0))
   expect marks(tab) == ["Done", "Done", "Done"]

@@ -41,6 +41,19 @@ pub fn checks(snapshot: Snapshot, seat: Size) -> List<Check> {
     }
   }
 
+  // Another is a card that denies a step which its server has had, whenever and however that went.
+  claim if result[1].detail == "No copy was ever attempted." {
+    every event in snapshot.events {
+      event.step != :copied(seat) and event.step != :copy_failed(seat)
+    }
+  }
+
+  claim if result[2].detail == "Nothing has told it to reload." {
+    every event in snapshot.events {
+      event.step != :reloaded(seat) and event.step != :reload_failed(seat)
+    }
+  }
+
   [issue_check(snapshot), copy_check(snapshot, seat), reload_check(snapshot, seat)]
 }
 

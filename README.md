@@ -120,12 +120,15 @@ doesn't wait for its owl to land.
   instead. "Under a week left" and "Down" still come first, and a block doesn't make a straggler.
 - Only tested: a card's time left and its label are green just when it's up to date.
 
-**The card blames the right step.** It looks only at the latest renewal, so "No copy was ever
-attempted" and "Nothing has told it to reload" ignore anything from before that was issued.
+**The card blames the right step.** Its marks go by the latest renewal. If a missed step was only
+tried before that was issued, the card gives the last time, whether or not it worked: "Its last copy,
+Mon Mar 29, 11:20, was before the issue."
 
 - Proved: who counts as a straggler, which advice is at the top, and each step's mark, with the time
   and reason under it. All three steps are done exactly when the server is serving that renewal's
   certificate. No step is blamed unless those before it are done.
+- Also proved: "No copy was ever attempted" and "Nothing has told it to reload" are only said of a
+  server that has had no such step, even a failed one.
 - Only tested: the advice's full wording, and the two boxes at the card's foot.
 
 **Every straggler's card marks exactly one step** "Failed", "Missed" or "Due now".

@@ -79,6 +79,8 @@ fn copy_check(snapshot: Snapshot, seat: Size) -> Check {
   spec newest = history.newest(events)
   spec lacks_file = history.on_disk(events, seat) != newest
   spec has_failed = history.has_failed_copy(events, seat)
+  spec last_copy =
+    events.find_last_where(event => event.step == :copied(seat) or event.step == :copy_failed(seat))
   claim (result.mark == :done) == (newest > 0 and not lacks_file)
   claim (result.mark == :failed) == (lacks_file and has_failed)
   claim (result.mark == :missed) == (lacks_file and not has_failed and is_overdue(snapshot))
@@ -90,7 +92,11 @@ fn copy_check(snapshot: Snapshot, seat: Size) -> Check {
     }
     :failed => events.last_where(event => event.step == :copy_failed(seat)) is some(failure)
       and reports(result, failure)
-    :missed => result.detail == "No copy was ever attempted."
+    :missed => match last_copy {
+      some(i) => history.newest(events[..i]) < newest
+        and result.detail == "Its last copy, {moment_text(events[i].at)}, was before the issue."
+      none => result.detail == "No copy was ever attempted."
+    }
     :pending => result.detail == ""
     :due => false
   }
@@ -102,7 +108,8 @@ fn copy_check(snapshot: Snapshot, seat: Size) -> Check {
   }
 
   if not diagnosis.is_straggler(snapshot, seat) { return Check { title, mark: :pending } }
-  Check { title, mark: :missed, detail: "No copy was ever attempted." }
+  too_soon = before_issue_text(snapshot, "copy", :copied(seat), :copy_failed(seat))
+  Check { title, mark: :missed, detail: too_soon else "No copy was ever attempted." }
 }
 
 fn reload_check(snapshot: Snapshot, seat: Size) -> Check {
@@ -110,6 +117,9 @@ fn reload_check(snapshot: Snapshot, seat: Size) -> Check {
   spec newest = history.newest(events)
   spec needs_reload = history.serving(events, seat) < newest == history.on_disk(events, seat)
   spec has_failed = history.has_failed_reload(events, seat)
+  spec last_reload = events.find_last_where(
+    event => event.step == :reloaded(seat) or event.step == :reload_failed(seat)
+  )
   spec has_had_a_day = any i, event in events {
     event.at <= snapshot.now - day and history.on_disk(events[..i + 1], seat) == newest
   }
@@ -132,10 +142,17 @@ fn reload_check(snapshot: Snapshot, seat: Size) -> Check {
       some(told) if told.step == :reloaded(seat) =>
         result.detail == "{moment_text(told.at)}. It reloaded the old file."
       some(told) => result.detail == "{moment_text(told.at)}. It failed to reload the old file."
-      none => result.detail
-        == if result.mark == :missed { "Nothing has told it to reload." } else { "" }
+      none if result.mark != :missed => result.detail == ""
+      none => match last_reload {
+        some(i) => history.newest(events[..i]) < newest
+          and result.detail == "Its last reload, {moment_text(events[i].at)}, was before the issue."
+        none => result.detail == "Nothing has told it to reload."
+      }
     }
   }
+
+  // This follows from the last, but `checks` needs it spelled out.
+  claim result.detail != "Nothing has told it to reload." or last_reload is none
 
   title = "Reload with it"
   if diagnosis.good_reload(snapshot, seat) is some(reloaded) {
@@ -158,7 +175,19 @@ fn reload_check(snapshot: Snapshot, seat: Size) -> Check {
     return Check { title, mark: :due, detail: early_reload else "" }
   }
 
-  Check { title, mark: :missed, detail: early_reload else "Nothing has told it to reload." }
+  too_soon = before_issue_text(snapshot, "reload", :reloaded(seat), :reload_failed(seat))
+  Check {
+    title,
+    mark: :missed,
+    detail: early_reload else too_soon else "Nothing has told it to reload.",
+  }
+}
+
+// Describes a server's last go at a step, whether or not it worked, when it's had none since the
+// issue.
+fn before_issue_text(snapshot: Snapshot, noun: Str, success: Step, failure: Step) -> Text? {
+  last = try snapshot.events.last_where(event => event.step == success or event.step == failure)
+  "Its last {noun}, {moment_text(last.at)}, was before the issue."
 }
 
 // Describes a server's last reload of this renewal, when it's had none since the new file came.

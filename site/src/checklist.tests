@@ -35,9 +35,23 @@ test "a copy and a reload don't count when there's nothing new" {
   expect card([(0, :copied(0)), (1, :reloaded(0))], 5 * day) == ["Not yet.", "Not yet.", "Not yet."]
 }
 
-test "an earlier renewal's steps aren't shown for a later one" {
-  expect card([(0, :issued), (1, :copied(0)), (2, :reloaded(0)), (3, :issued)], 5 * day)
-    == ["Done. Thu Mar 4, 00:00.", "Missed. No copy was ever attempted.", "Not yet."]
+test "an earlier renewal's steps don't count for a later one" {
+  expect card([(0, :issued), (1, :copied(0)), (2, :reloaded(0)), (3, :issued)], 5 * day) == [
+    "Done. Thu Mar 4, 00:00.",
+    "Missed. Its last copy, Tue Mar 2, 00:00, was before the issue.",
+    "Not yet.",
+  ]
+}
+
+test "a step that failed before the issue isn't denied either" {
+  steps: List<(Int, Step)> = [
+    (0, :copy_failed(0)), (1, :reload_failed(0)), (2, :issued), (5, :copied(0)),
+  ]
+  expect card(steps, 4 * day)[1..]
+    == ["Missed. Its last copy, Mon Mar 1, 00:00, was before the issue.", "Not yet."]
+  expect card(steps, 5 * day)[2] == "Due now."
+  expect card(steps, 6 * day)[2]
+    == "Missed. Its last reload, Tue Mar 2, 00:00, was before the issue."
 }
 
 test "a step that's repeated keeps the time when it first worked" {

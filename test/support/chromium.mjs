@@ -52,14 +52,16 @@ function connect(browser) {
   }
 }
 
-async function openTab(send, url, { width, height, scheme, hasTouch = false }) {
+async function openTab(send, url, { width, height, scheme, hasTouch = false, hasForcedColors = false }) {
   const { targetId } = await send("Target.createTarget", { url: "about:blank" })
   const { sessionId } = await send("Target.attachToTarget", { targetId, flatten: true })
   const ask = (method, params) => send(method, params, sessionId)
   const resize = (width, height) => ask("Emulation.setDeviceMetricsOverride", { width, height, deviceScaleFactor: 1, mobile: hasTouch })
   await resize(width, height)
   await ask("Emulation.setTouchEmulationEnabled", { enabled: hasTouch })
-  await ask("Emulation.setEmulatedMedia", { features: [{ name: "prefers-color-scheme", value: scheme }] })
+  await ask("Emulation.setEmulatedMedia", {
+    features: [{ name: "prefers-color-scheme", value: scheme }, { name: "forced-colors", value: hasForcedColors ? "active" : "none" }],
+  })
   await ask("Page.navigate", { url })
 
   return {

@@ -1,0 +1,97 @@
+#!/usr/bin/env node
+// Forced colors take away every background, and page tests can't turn them on. So this hides each
+// part of the built page's stage in turn, and looks at which pixels that changes.
+import assert from "node:assert/strict"
+import { withSite } from "./support/chromium.mjs"
+
+// The functions from here to `openStage` run in the page.
+async function addHelpers() {
+  while (!document.querySelector(".inspector")) await new Promise(requestAnimationFrame)
+  for (let frame = 0; frame < 3; frame++) await new Promise(requestAnimationFrame)
+
+  // The rows of a screenshot's pixels in a box, as the luminances that WCAG takes ratios of.
+  window.luminances = async (png, { x, y, width, height }) => {
+    const picture = await createImageBitmap(new Blob([Uint8Array.from(atob(png), letter => letter.charCodeAt(0))]))
+    const [columns, rows] = [Math.round(width), Math.round(height)]
+    const canvas = new OffscreenCanvas(columns, rows).getContext("2d")
+    canvas.drawImage(picture, -Math.round(x), -Math.round(y))
+    const { data } = canvas.getImageData(0, 0, columns, rows)
+    const linear = at => data[at] <= 10 ? data[at] / 3294.6 : ((data[at] / 255 + 0.055) / 1.055) ** 2.4
+    const luminance = at => 0.2126 * linear(at) + 0.7152 * linear(at + 1) + 0.0722 * linear(at + 2) + 0.05
+    return Array.from({ length: rows }, (_, row) => Array.from({ length: columns }, (_, column) => luminance(4 * (row * columns + column))))
+  }
+}
+
+function boxes(selector) {
+  return [...document.querySelectorAll(selector)].map(part => part.getBoundingClientRect().toJSON())
+}
+
+// What's inside the parts stays, so that it can't stand in for them.
+function setHidden(selector, isHidden) {
+  for (const part of document.querySelectorAll(selector)) {
+    part.style.visibility = isHidden ? "hidden" : ""
+    for (const child of part.children) child.style.visibility = isHidden ? "visible" : ""
+  }
+}
+
+async function differences(shown, hidden, box) {
+  const [before, after] = [await luminances(shown, box), await luminances(hidden, box)]
+  return before.map((row, y) => row.map((pixel, x) => Math.max(pixel / after[y][x], after[y][x] / pixel) >= 3))
+}
+
+async function contrastIn(png, box) {
+  const pixels = (await luminances(png, box)).flat()
+  return Math.max(...pixels) / Math.min(...pixels)
+}
+
+async function openStage(open, link, scheme, hasForcedColors = true) {
+  const tab = await open(link, { width: 1280, height: 720, scheme, hasForcedColors })
+  await tab.run(addHelpers)
+  return tab
+}
+
+const picture = async tab => (await tab.screenshot()).toString("base64")
+
+// For each of the parts, the rows of its pixels, which are true where it stands out by 3 to 1.
+async function marks(tab, selector) {
+  const shown = await picture(tab)
+  await tab.run(setHidden, selector, true)
+  const hidden = await picture(tab)
+  await tab.run(setHidden, selector, false)
+  const found = []
+  for (const box of await tab.run(boxes, selector)) found.push(await tab.run(differences, shown, hidden, box))
+  return found
+}
+
+const share = flags => flags.filter(Boolean).length / flags.length
+
+await withSite(process.env.SITE, async open => {
+  for (const scheme of ["light", "dark"]) {
+    const tab = await openStage(open, "69500/shop-3", scheme)
+    const ribbons = await marks(tab, ".cloth")
+    assert.equal(ribbons.length, 10)
+    for (const rows of ribbons) {
+      assert(share(rows[0].map((_, x) => rows.some(row => row[x]))) > 0.95, `a ribbon can't be seen in ${scheme}`)
+      assert(share(rows.map(row => row.slice(-9).includes(true))) > 0.8, `a ribbon has no end in ${scheme}`)
+    }
+
+    const [stripe] = await marks(tab, ".gap")
+    assert(share(stripe.flat()) > 0.3, `the outage can't be seen in ${scheme}`)
+
+    // The line goes behind the ribbons and the owls.
+    const [[line], [{ top }]] = [await marks(tab, ".today"), await tab.run(boxes, ".today")]
+    for (const lane of await tab.run(boxes, ".lane")) {
+      const rows = line.slice(lane.top - top, lane.bottom - top)
+      assert(share(rows.map(row => row.includes(true))) > 0.4, `today's line misses a lane in ${scheme}`)
+    }
+
+    // A date's box is trimmed to keep the ribbon's own edges out of it.
+    const shown = await picture(tab)
+    for (const box of await tab.run(boxes, ".expiry")) {
+      const words = { ...box, y: box.y + 2, width: box.width - 14, height: box.height - 4 }
+      assert(await tab.run(contrastIn, shown, words) >= 4.5, `a date can't be read in ${scheme}`)
+    }
+
+    await tab.close()
+  }
+})

@@ -26,6 +26,13 @@ function boxes(selector) {
   return [...document.querySelectorAll(selector)].map(part => part.getBoundingClientRect().toJSON())
 }
 
+// A selector for each kind of part that has a background. A lane's and an ending's are only its wash.
+function paintedKinds() {
+  const isPainted = ({ backgroundColor, backgroundImage }) => backgroundColor !== "rgba(0, 0, 0, 0)" || backgroundImage !== "none"
+  const parts = [...document.querySelectorAll("#stage :not(.lane, .ending)")].filter(part => isPainted(getComputedStyle(part)))
+  return [...new Set(parts.map(part => `#stage ${[part.localName, ...part.classList].join(".")}`))]
+}
+
 // What's inside the parts stays, so that it can't stand in for them.
 function setHidden(selector, isHidden) {
   for (const part of document.querySelectorAll(selector)) {
@@ -65,7 +72,30 @@ async function marks(tab, selector) {
 
 const share = flags => flags.filter(Boolean).length / flags.length
 
+// Whatever has a background in ordinary colors has to leave a mark in forced ones, whatever it is.
+// The moments have a ribbon unrolling, an outage going on, and one that's over.
+async function expectNothingLost(open) {
+  const lost = new Set()
+  for (const link of ["42200/mx-2", "69500/shop-3", "87840/cdn-4"]) {
+    const ordinary = await openStage(open, link, "light", false)
+    const kinds = await ordinary.run(paintedKinds)
+    assert(kinds.includes("#stage div.cloth"))
+    await ordinary.close()
+    for (const scheme of ["light", "dark"]) {
+      const tab = await openStage(open, link, scheme)
+      for (const kind of kinds) {
+        if ((await marks(tab, kind)).some(rows => share(rows.flat()) < 0.05)) lost.add(`${kind} in ${scheme}`)
+      }
+
+      await tab.close()
+    }
+  }
+
+  assert.deepEqual([...lost], [])
+}
+
 await withSite(process.env.SITE, async open => {
+  await expectNothingLost(open)
   for (const scheme of ["light", "dark"]) {
     const tab = await openStage(open, "69500/shop-3", scheme)
     const ribbons = await marks(tab, ".cloth")

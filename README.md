@@ -205,6 +205,9 @@ These hold with any tries, and are only tested.
   scrolls. If that's 600 high or less, the card takes the chapter's place, and the chapter goes under
   the stage until it's closed. A card that doesn't fit scrolls.
 - No perched or fallen owl covers any of an expiry date, or of a failed validation's cross.
+- With forced colors on, as in Windows' contrast themes, the ribbons, an outage's stripe and today's
+  line show in light and in dark, and the words on the ribbons can be read. A ribbon that everyone has
+  left is hollow. Forced colors have only been emulated.
 
 ## Where the brief was silent
 

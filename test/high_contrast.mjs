@@ -22,8 +22,13 @@ async function addHelpers() {
   }
 }
 
+// An old ribbon begins off the stage's left edge, in any colors.
 function boxes(selector) {
-  return [...document.querySelectorAll(selector)].map(part => part.getBoundingClientRect().toJSON())
+  const edge = document.querySelector("#stage").getBoundingClientRect().left
+  return [...document.querySelectorAll(selector)].map(part => {
+    const { left, right, top, height } = part.getBoundingClientRect()
+    return new DOMRect(Math.max(left, edge), top, right - Math.max(left, edge), height).toJSON()
+  })
 }
 
 // A selector for each kind of part that has a background. A lane's and an ending's are only its wash.
@@ -108,11 +113,13 @@ await withSite(process.env.SITE, async open => {
     const [stripe] = await marks(tab, ".gap")
     assert(share(stripe.flat()) > 0.3, `the outage can't be seen in ${scheme}`)
 
-    // The line goes behind the ribbons and the owls.
-    const [[line], [{ top }]] = [await marks(tab, ".today"), await tab.run(boxes, ".today")]
+    // The line goes behind the ribbons, their words and the owls, in any colors.
+    const [[line], [{ top, left, right }]] = [await marks(tab, ".today"), await tab.run(boxes, ".today")]
+    const covers = (await tab.run(boxes, ".ribbon, .ending, .owl")).filter(cover => cover.left < right && left < cover.right)
     for (const lane of await tab.run(boxes, ".lane")) {
-      const rows = line.slice(lane.top - top, lane.bottom - top)
-      assert(share(rows.map(row => row.includes(true))) > 0.4, `today's line misses a lane in ${scheme}`)
+      const spans = (box, y) => box.top <= top + y && top + y < box.bottom
+      const rows = line.filter((_, y) => spans(lane, y) && !covers.some(cover => spans(cover, y)))
+      assert(share(rows.map(row => row.includes(true))) > 0.8, `today's line misses a lane in ${scheme}`)
     }
 
     // A date's box is trimmed to keep the ribbon's own edges out of it.

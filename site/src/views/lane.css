@@ -52,6 +52,10 @@ dd { margin: 0; font-size: 16px; font-weight: 700; font-variant-numeric: tabular
   font-size: 12px;
 }
 
+@media (forced-colors: active) {
+  .cross { border: 1px solid; }
+}
+
 /* The ribbons slide past on a narrow stage, so the words need a row of their own. */
 .is-narrow { --tracks-height: 112px; --owl-width: 47.5px; display: grid; grid-template-columns: 1fr auto; padding-top: 6px; }
 .is-narrow :is(header, .time-left) { position: static; display: block; padding-inline: 10px; }

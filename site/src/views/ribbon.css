@@ -54,3 +54,13 @@
 }
 .ending.is-outage { padding: 0; color: var(--bad); }
 .gap { flex: none; align-self: end; height: var(--ribbon-height); background: repeating-linear-gradient(135deg, var(--alarm) 0 3px, var(--ink) 3px 5px); }
+
+/* Forced colors take away backgrounds, so these use the theme's own. A spent ribbon is hollow. */
+@media (forced-colors: active) {
+  .cloth, .expiry, .gap { forced-color-adjust: none; }
+  .cloth { background: CanvasText; }
+  .expiry { color: Canvas; }
+  .is-spent .cloth { border: 1px solid CanvasText; background: Canvas; clip-path: none; }
+  .is-spent .expiry { color: CanvasText; }
+  .gap { background: repeating-linear-gradient(135deg, var(--alarm) 0 3px, CanvasText 3px 5px); }
+}

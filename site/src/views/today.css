@@ -27,3 +27,8 @@
   touch-action: none;
   user-select: none;
 }
+
+@media (forced-colors: active) {
+  .today { forced-color-adjust: none; background: CanvasText; }
+  .today time { background: CanvasText; color: Canvas; }
+}

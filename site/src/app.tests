@@ -151,6 +151,25 @@ test "in a short, wide window, a card's name, days and buttons are in sight with
   }
 }
 
+test "another server's card opens at its top, though the last one was scrolled to its foot" {
+  tab = open_sized(667, 375, "/#50000/cdn-2")
+  driving.reload(tab)
+  scroll_card_to_foot(tab)
+  tab.click(owl("cdn-4"))
+  expect tab.has_text(css(".inspector h2"), "cdn-4")
+  expect driving.standing(tab) == "24 days left, Straggling"
+  expect_card_top_and_owl(tab, 667, 375)
+  scroll_card_to_foot(tab)
+  tab.visit("/#69500/shop-3")
+  expect tab.has_text(css(".inspector h2"), "shop-3") and driving.standing(tab) == "Expired, Down"
+  expect_card_top_and_owl(tab, 667, 375)
+}
+
+fn scroll_card_to_foot(tab: BrowserTab) {
+  tab.scroll_by(css(".inspector"), 0.0, 400.0)
+  expect not is_within(tab.bounding_box(css(".inspector h2")), tab.bounding_box(css(".inspector")))
+}
+
 test "twenty tries leave the whole replay and a card's buttons in sight on a projector" {
   set_time_limit(120s)
   width = each(1024, 1251)

@@ -1,6 +1,7 @@
 #!/usr/bin/env node
 // In any window of at least 667 by 375 or 320 by 568, a card's name, days and buttons have to be in
-// sight with its owl. This tries more windows than page tests have time for, and each frame of a hop.
+// sight with its owl, and none of it may open scrolled.
+// This tries more windows than page tests have time for, and each frame of a hop.
 import assert from "node:assert/strict"
 import { withSite } from "./support/chromium.mjs"
 
@@ -31,10 +32,12 @@ async function addHelpers() {
   // A frame's callbacks come before it's painted, so this waits until they've all run.
   window.paint = () => new Promise(resolve => requestAnimationFrame(() => setTimeout(resolve)))
   window.press = label => all("button").find(button => (button.ariaLabel ?? button.textContent) === label).click()
+  window.scrollCardToFoot = () => all(".inspector, .inspector *").forEach(part => part.scrollTop = part.scrollHeight)
   window.outOfSight = when => [
+    ...all(".inspector, .inspector *").filter(part => part.scrollTop > 0),
     ...hidden(".inspector :is(h2, [aria-label=Close], .standing, .try-buttons button)", ".inspector", [".transport"]),
     ...hidden(".owl[aria-pressed=true] svg", ".stage", [".inspector", ".transport", ".today time"]),
-  ].map(part => `${when}: ${part.textContent || part.ariaLabel}`)
+  ].map(part => `${when}: ${part.ariaLabel ?? part.textContent.slice(0, 20)}`)
   press("4×")
 }
 
@@ -44,6 +47,7 @@ async function openCards() {
   const faults = []
   const open = async (how, from, step) => {
     scrollTo(0, from)
+    scrollCardToFoot()
     step()
     await paint()
     faults.push(...outOfSight(how))
@@ -53,6 +57,7 @@ async function openCards() {
   await open("a link to cdn-2", 0, () => location.hash = "50000/cdn-2")
   await open("a link to web-1", foot, () => location.hash = "80640/web-1")
   await open("Show me", foot, () => press("Show me"))
+  await open("Show me again", foot, () => press("Show me"))
   for (const [name, block] of [["web-1", "end"], ["cdn-4", "start"]]) {
     const owl = document.querySelector(`[data-server=${name}]`)
     await open(`a tap on ${name}`, 0, () => { owl.scrollIntoView({ block }); owl.click() })
@@ -93,6 +98,7 @@ await withSite(process.env.SITE, async open => {
         const note = found => faults.push(...found.map(fault => `${width} by ${height}, touch ${hasTouch}, ${fault}`))
         await tab.resize(height, width)
         await tab.run(afterTurning)
+        await tab.run(() => scrollCardToFoot())
         await tab.resize(width, height)
         if (await tab.run(() => !!document.querySelector(".inspector"))) note(await tab.run(afterTurning))
         note(await tab.run(openCards))

@@ -165,6 +165,19 @@ test "another server's card opens at its top, though the last one was scrolled t
   expect_card_top_and_owl(tab, 667, 375)
 }
 
+test "one server's card keeps its scroll as the time changes, even in a hop" {
+  (width, height, scroller) = each((667, 375, ".inspector"), (1024, 720, ".findings"))
+  tab = open_sized(width, height, "/#50000/cdn-2/50000.reload.cdn-2")
+  unscrolled = tab.bounding_box(css(".inspector ol")).y
+  tab.scroll_by(css(scroller), 0.0, 10.0)
+  for key in ["right", "shift+left"] { tab.press(key) }
+  expect driving.today(tab) == "Mon Apr 5, 16:20"
+  expect tab.bounding_box(css(".inspector ol")).y == unscrolled - 10.0
+  driving.reload(tab)
+  expect driving.today(tab) == "Mon Apr 5, 22:20"
+  expect tab.bounding_box(css(".inspector ol")).y == unscrolled - 10.0
+}
+
 fn scroll_card_to_foot(tab: BrowserTab) {
   tab.scroll_by(css(".inspector"), 0.0, 400.0)
   expect not is_within(tab.bounding_box(css(".inspector h2")), tab.bounding_box(css(".inspector")))

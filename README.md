@@ -203,7 +203,9 @@ These hold with any tries, and are only tested.
 - At 900 pixels or narrower, a card floats over the stage, and the page scrolls so that its owl is
   above it, even at 375 by 560. In a wider window it's beside the stage, and stays in sight as the page
   scrolls. If that's 600 high or less, the card takes the chapter's place, and the chapter goes under
-  the stage until it's closed. A card that doesn't fit scrolls.
+  the stage until it's closed.
+- A card that doesn't fit scrolls. A tap, a link or "Show me" opens it at its top, even if it's the same
+  server's, and turning the phone takes it back there.
 - No perched or fallen owl covers any of an expiry date, or of a failed validation's cross.
 - With forced colors on, as in Windows' contrast themes, the ribbons, an outage's stripe and today's
   line show in light and in dark, and the words on the ribbons can be read. A ribbon that everyone has

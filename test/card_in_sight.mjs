@@ -12,7 +12,7 @@ const isCovered = (width, height) => (width >= 667 && height >= 375) || (width >
 
 // The functions from here to `withSite` run in the page.
 async function addHelpers() {
-  while (!document.querySelector(".owl")) await new Promise(requestAnimationFrame)
+  while (!document.querySelector(".inspector")) await new Promise(requestAnimationFrame)
   const all = selector => [...document.querySelectorAll(selector)]
   const box = selector => document.querySelector(selector).getBoundingClientRect()
   const isWithin = (a, b) => b.left <= a.left && a.right <= b.right && b.top <= a.top && a.bottom <= b.bottom
@@ -89,7 +89,7 @@ async function afterTurning() {
 await withSite(process.env.SITE, async open => {
   const faults = []
   for (const hasTouch of [false, true]) {
-    const tab = await open("0", { width: 1280, height: 720, scheme: "light", hasTouch })
+    const tab = await open("0/web-1", { width: 1280, height: 720, scheme: "light", hasTouch })
     await tab.run(addHelpers)
     for (const [row, height] of heights.entries()) {
       for (const [column, width] of widths.entries()) {
@@ -100,7 +100,7 @@ await withSite(process.env.SITE, async open => {
         await tab.run(afterTurning)
         await tab.run(() => scrollCardToFoot())
         await tab.resize(width, height)
-        if (await tab.run(() => !!document.querySelector(".inspector"))) note(await tab.run(afterTurning))
+        if (width !== height) note(await tab.run(afterTurning))
         note(await tab.run(openCards))
         note(await tab.run(hop, column % 4 < 2 ? "50000/web-3" : "80640/cdn-4/80640.copy.cdn-4"))
       }

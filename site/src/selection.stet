@@ -12,6 +12,14 @@ pub fn toggle(pick: Pick) {
 pub fn inspect(pick: Pick) {
   @chosen = pick
   player.pause()
+  show_chosen()
+}
+
+// Shows the owl, and the top of its card. The window decides which part of a card it is that
+// scrolls.
+pub fn show_chosen() {
+  Window.scroll("card", 0, 0)
+  Window.scroll("findings", 0, 0)
   scroll_to_chosen()
 }
 

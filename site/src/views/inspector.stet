@@ -17,6 +17,7 @@ pub view Inspector(pick: Pick) {
   standing = diagnosis.standing(snapshot, seat)
 
   <section
+    id="card"
     class="inspector panel site-{pick.site} is-{standing.name}"
     aria-label="About {server.name}"
   >
@@ -37,7 +38,7 @@ pub view Inspector(pick: Pick) {
     <p class="verdict" role="status">{checklist.verdict(snapshot, seat)}</p>
     <TryButtons pick={pick}/>
     <LastTry pick={pick}/>
-    <div class="findings">
+    <div id="findings" class="findings">
       <ol>
         for check in checklist.checks(snapshot, seat) { <CheckRow check={check}/> }
       </ol>

@@ -28,7 +28,7 @@ pub view Stage() {
   task follow_chosen {
     restart on @width, @window_width
 
-    selection.scroll_to_chosen()
+    selection.show_chosen()
   }
 
   task follow_tries {

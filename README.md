@@ -13,15 +13,6 @@ validation, one has a near miss, one has an outage, and one is left for the audi
 It's written in Stet, needs Node 22.15 or later to build, and has no server. Stet's pages are
 experimental, and this one has only been tried in Chromium.
 
-## A question for the owner
-
-**Is it right that "Your last try" goes by the season's clock?** The ticket asks for the try made most
-recently, kept until the next one. But a moment has to look the same however it's reached, and a link
-lists tries by time, so it can't say which of two minutes was tried first. That rule was kept. It only
-shows when a server has tries at different minutes, and you rewind past one, or go forward past one
-that you made earlier. The line then tells of the last one up to the minute showing. Following the
-order of the presses would need links to carry that order.
-
 ## Using it
 
 - **Play** the season, which takes about a minute and a half at 1×. To talk over it, turn on
@@ -158,7 +149,8 @@ Mon Mar 29, 11:20, was before the issue."
   removed.
 - Only tested: the six hours after a reload, the comparison with and without tries, and links.
 
-**A card's last try is its own server's.**
+**A card's last try is its own server's.** It goes by the season's clock, and not by the order of the
+presses, so after a rewind the line may not tell of the latest press.
 
 - Proved: the try chosen is that server's last up to the minute showing, or its very last if they're
   all ahead. There's none just if it has no tries. A new try is the one chosen at its own minute. The

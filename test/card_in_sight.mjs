@@ -1,7 +1,7 @@
 #!/usr/bin/env node
 // In any window of at least 667 by 375 or 320 by 568, a card's name, days and buttons have to be in
-// sight with its owl, and none of it may open scrolled.
-// This tries more windows than page tests have time for, and each frame of a hop.
+// sight with its owl, and the card may not open scrolled. This tries more windows than page tests
+// have time for, and each frame of a hop.
 import assert from "node:assert/strict"
 import { withSite } from "./support/chromium.mjs"
 
@@ -32,7 +32,7 @@ async function addHelpers() {
   // A frame's callbacks come before it's painted, so this waits until they've all run.
   window.paint = () => new Promise(resolve => requestAnimationFrame(() => setTimeout(resolve)))
   window.press = label => all("button").find(button => (button.ariaLabel ?? button.textContent) === label).click()
-  window.scrollCardToFoot = () => all(".inspector, .inspector *").forEach(part => part.scrollTop = part.scrollHeight)
+  window.scrollCardToFoot = () => all(".inspector, .inspector *").forEach(part => part.scrollTo(0, part.scrollHeight))
   window.outOfSight = when => [
     ...all(".inspector, .inspector *").filter(part => part.scrollTop > 0),
     ...hidden(".inspector :is(h2, [aria-label=Close], .standing, .try-buttons button)", ".inspector", [".transport"]),

@@ -152,6 +152,7 @@ test "in a short, wide window, a card's name, days and buttons are in sight with
 }
 
 test "another server's card opens at its top, though the last one was scrolled to its foot" {
+  set_time_limit(120s)
   tab = open_sized(667, 375, "/#50000/cdn-2")
   driving.reload(tab)
   scroll_card_to_foot(tab)

@@ -13,10 +13,9 @@ const standings = {
 }
 
 // This runs in the page.
-async function readStanding() {
-  while (!document.querySelector(".inspector")) await new Promise(requestAnimationFrame)
-  return [...document.querySelectorAll(".standing > *")].map(element => {
-    const [red, green, blue] = getComputedStyle(element).color.match(/[\d.]+/g).map(Number)
+function readStanding() {
+  return all(".standing > *").map(element => {
+    const { red, green, blue } = colorOf(element)
     return { text: element.textContent, isGreen: green > Math.max(red, blue) + 20 }
   })
 }

@@ -11,9 +11,7 @@ const heights = [375, 500, 501, 568, 600, 601, 720, 841]
 const isCovered = (width, height) => (width >= 667 && height >= 375) || (width >= 320 && height >= 568)
 
 // The functions from here to `withSite` run in the page.
-async function addHelpers() {
-  while (!document.querySelector(".inspector")) await new Promise(requestAnimationFrame)
-  const all = selector => [...document.querySelectorAll(selector)]
+function outOfSight(when) {
   const box = selector => document.querySelector(selector).getBoundingClientRect()
   const isWithin = (a, b) => b.left <= a.left && a.right <= b.right && b.top <= a.top && a.bottom <= b.bottom
   const isUnder = (seen, cover) => {
@@ -29,16 +27,15 @@ async function addHelpers() {
       || covers.some(cover => isUnder(seen, cover))
   })
 
-  // A frame's callbacks come before it's painted, so this waits until they've all run.
-  window.paint = () => new Promise(resolve => requestAnimationFrame(() => setTimeout(resolve)))
-  window.press = label => all("button").find(button => (button.ariaLabel ?? button.textContent) === label).click()
-  window.scrollCardToFoot = () => all(".inspector, .inspector *").forEach(part => part.scrollTo(0, part.scrollHeight))
-  window.outOfSight = when => [
+  return [
     ...all(".inspector, .inspector *").filter(part => part.scrollTop > 0),
     ...hidden(".inspector :is(h2, [aria-label=Close], .standing, .try-buttons button)", ".inspector", [".transport"]),
     ...hidden(".owl[aria-pressed=true] svg", ".stage", [".inspector", ".transport", ".today time"]),
   ].map(part => `${when}: ${part.ariaLabel ?? part.textContent.slice(0, 20)}`)
-  press("4×")
+}
+
+function scrollCardToFoot() {
+  for (const part of all(".inspector, .inspector *")) part.scrollTo(0, part.scrollHeight)
 }
 
 // The owls are the highest and the lowest, and cdn-2's card is the longest. The page begins as far
@@ -74,15 +71,12 @@ async function hop(link) {
   scrollBy(0, 100)
   press("Reload now")
   const faults = []
-  do {
-    await paint()
-    faults.push(...outOfSight(`a hop from #${link}`))
-  } while (document.querySelector(".play").textContent === "Pause")
+  await waitUntilPaused(() => faults.push(...outOfSight(`a hop from #${link}`)))
   return faults
 }
 
 async function afterTurning() {
-  for (let frame = 0; frame < 3; frame++) await paint()
+  await settle()
   return outOfSight("turning")
 }
 
@@ -90,7 +84,8 @@ await withSite(process.env.SITE, async open => {
   const faults = []
   for (const hasTouch of [false, true]) {
     const tab = await open("0/web-1", { width: 1280, height: 720, scheme: "light", hasTouch })
-    await tab.run(addHelpers)
+    await tab.define(outOfSight, scrollCardToFoot)
+    await tab.run(() => press("4×"))
     for (const [row, height] of heights.entries()) {
       for (const [column, width] of widths.entries()) {
         // A mouse and a finger take turns, since the one brings scrollbars and the other larger buttons.
@@ -98,7 +93,7 @@ await withSite(process.env.SITE, async open => {
         const note = found => faults.push(...found.map(fault => `${width} by ${height}, touch ${hasTouch}, ${fault}`))
         await tab.resize(height, width)
         await tab.run(afterTurning)
-        await tab.run(() => scrollCardToFoot())
+        await tab.run(scrollCardToFoot)
         await tab.resize(width, height)
         if (width !== height) note(await tab.run(afterTurning))
         note(await tab.run(openCards))

@@ -5,27 +5,23 @@ import assert from "node:assert/strict"
 import { withSite } from "./support/chromium.mjs"
 
 // The functions from here to `openStage` run in the page.
-async function addHelpers() {
-  while (!document.querySelector(".inspector")) await new Promise(requestAnimationFrame)
-  for (let frame = 0; frame < 3; frame++) await new Promise(requestAnimationFrame)
 
-  // The rows of a screenshot's pixels in a box, as the luminances that WCAG takes ratios of.
-  window.luminances = async (png, { x, y, width, height }) => {
-    const picture = await createImageBitmap(new Blob([Uint8Array.from(atob(png), letter => letter.charCodeAt(0))]))
-    const [columns, rows] = [Math.round(width), Math.round(height)]
-    const canvas = new OffscreenCanvas(columns, rows).getContext("2d")
-    canvas.drawImage(picture, -Math.round(x), -Math.round(y))
-    const { data } = canvas.getImageData(0, 0, columns, rows)
-    const linear = at => data[at] <= 10 ? data[at] / 3294.6 : ((data[at] / 255 + 0.055) / 1.055) ** 2.4
-    const luminance = at => 0.2126 * linear(at) + 0.7152 * linear(at + 1) + 0.0722 * linear(at + 2) + 0.05
-    return Array.from({ length: rows }, (_, row) => Array.from({ length: columns }, (_, column) => luminance(4 * (row * columns + column))))
-  }
+// The rows of a screenshot's pixels in a box, as the luminances that WCAG takes ratios of.
+async function luminances(png, { x, y, width, height }) {
+  const picture = await createImageBitmap(new Blob([Uint8Array.from(atob(png), letter => letter.charCodeAt(0))]))
+  const [columns, rows] = [Math.round(width), Math.round(height)]
+  const canvas = new OffscreenCanvas(columns, rows).getContext("2d")
+  canvas.drawImage(picture, -Math.round(x), -Math.round(y))
+  const { data } = canvas.getImageData(0, 0, columns, rows)
+  const linear = at => data[at] <= 10 ? data[at] / 3294.6 : ((data[at] / 255 + 0.055) / 1.055) ** 2.4
+  const luminance = at => 0.2126 * linear(at) + 0.7152 * linear(at + 1) + 0.0722 * linear(at + 2) + 0.05
+  return Array.from({ length: rows }, (_, row) => Array.from({ length: columns }, (_, column) => luminance(4 * (row * columns + column))))
 }
 
 // An old ribbon begins off the stage's left edge, in any colors.
 function boxes(selector) {
   const edge = document.querySelector("#stage").getBoundingClientRect().left
-  return [...document.querySelectorAll(selector)].map(part => {
+  return all(selector).map(part => {
     const { left, right, top, height } = part.getBoundingClientRect()
     return new DOMRect(Math.max(left, edge), top, right - Math.max(left, edge), height).toJSON()
   })
@@ -34,13 +30,13 @@ function boxes(selector) {
 // A selector for each kind of part that has a background. A lane's and an ending's are only its wash.
 function paintedKinds() {
   const isPainted = ({ backgroundColor, backgroundImage }) => backgroundColor !== "rgba(0, 0, 0, 0)" || backgroundImage !== "none"
-  const parts = [...document.querySelectorAll("#stage :not(.lane, .ending)")].filter(part => isPainted(getComputedStyle(part)))
+  const parts = all("#stage :not(.lane, .ending)").filter(part => isPainted(getComputedStyle(part)))
   return [...new Set(parts.map(part => `#stage ${[part.localName, ...part.classList].join(".")}`))]
 }
 
 // What's inside the parts stays, so that it can't stand in for them.
 function setHidden(selector, isHidden) {
-  for (const part of document.querySelectorAll(selector)) {
+  for (const part of all(selector)) {
     part.style.visibility = isHidden ? "hidden" : ""
     for (const child of part.children) child.style.visibility = isHidden ? "visible" : ""
   }
@@ -58,7 +54,7 @@ async function contrastIn(png, box) {
 
 async function openStage(open, link, scheme, hasForcedColors = true) {
   const tab = await open(link, { width: 1280, height: 720, scheme, hasForcedColors })
-  await tab.run(addHelpers)
+  await tab.define(luminances)
   return tab
 }
 
@@ -99,36 +95,48 @@ async function expectNothingLost(open) {
   assert.deepEqual([...lost], [])
 }
 
+async function expectRibbonsSeen(tab, scheme) {
+  const ribbons = await marks(tab, ".cloth")
+  assert.equal(ribbons.length, 10)
+  for (const rows of ribbons) {
+    assert(share(rows[0].map((_, x) => rows.some(row => row[x]))) > 0.95, `a ribbon can't be seen in ${scheme}`)
+    assert(share(rows.map(row => row.slice(-9).includes(true))) > 0.8, `a ribbon has no end in ${scheme}`)
+  }
+}
+
+async function expectOutageSeen(tab, scheme) {
+  const [stripe] = await marks(tab, ".gap")
+  assert(share(stripe.flat()) > 0.3, `the outage can't be seen in ${scheme}`)
+}
+
+// The line goes behind the ribbons, their words and the owls, in any colors.
+async function expectTodayInEachLane(tab, scheme) {
+  const [[line], [{ top, left, right }]] = [await marks(tab, ".today"), await tab.run(boxes, ".today")]
+  const covers = (await tab.run(boxes, ".ribbon, .ending, .owl")).filter(cover => cover.left < right && left < cover.right)
+  for (const lane of await tab.run(boxes, ".lane")) {
+    const spans = (box, y) => box.top <= top + y && top + y < box.bottom
+    const rows = line.filter((_, y) => spans(lane, y) && !covers.some(cover => spans(cover, y)))
+    assert(share(rows.map(row => row.includes(true))) > 0.8, `today's line misses a lane in ${scheme}`)
+  }
+}
+
+// A date's box is trimmed to keep the ribbon's own edges out of it.
+async function expectDatesReadable(tab, scheme) {
+  const shown = await picture(tab)
+  for (const box of await tab.run(boxes, ".expiry")) {
+    const words = { ...box, y: box.y + 2, width: box.width - 14, height: box.height - 4 }
+    assert(await tab.run(contrastIn, shown, words) >= 4.5, `a date can't be read in ${scheme}`)
+  }
+}
+
 await withSite(process.env.SITE, async open => {
   await expectNothingLost(open)
   for (const scheme of ["light", "dark"]) {
     const tab = await openStage(open, "69500/shop-3", scheme)
-    const ribbons = await marks(tab, ".cloth")
-    assert.equal(ribbons.length, 10)
-    for (const rows of ribbons) {
-      assert(share(rows[0].map((_, x) => rows.some(row => row[x]))) > 0.95, `a ribbon can't be seen in ${scheme}`)
-      assert(share(rows.map(row => row.slice(-9).includes(true))) > 0.8, `a ribbon has no end in ${scheme}`)
-    }
-
-    const [stripe] = await marks(tab, ".gap")
-    assert(share(stripe.flat()) > 0.3, `the outage can't be seen in ${scheme}`)
-
-    // The line goes behind the ribbons, their words and the owls, in any colors.
-    const [[line], [{ top, left, right }]] = [await marks(tab, ".today"), await tab.run(boxes, ".today")]
-    const covers = (await tab.run(boxes, ".ribbon, .ending, .owl")).filter(cover => cover.left < right && left < cover.right)
-    for (const lane of await tab.run(boxes, ".lane")) {
-      const spans = (box, y) => box.top <= top + y && top + y < box.bottom
-      const rows = line.filter((_, y) => spans(lane, y) && !covers.some(cover => spans(cover, y)))
-      assert(share(rows.map(row => row.includes(true))) > 0.8, `today's line misses a lane in ${scheme}`)
-    }
-
-    // A date's box is trimmed to keep the ribbon's own edges out of it.
-    const shown = await picture(tab)
-    for (const box of await tab.run(boxes, ".expiry")) {
-      const words = { ...box, y: box.y + 2, width: box.width - 14, height: box.height - 4 }
-      assert(await tab.run(contrastIn, shown, words) >= 4.5, `a date can't be read in ${scheme}`)
-    }
-
+    await expectRibbonsSeen(tab, scheme)
+    await expectOutageSeen(tab, scheme)
+    await expectTodayInEachLane(tab, scheme)
+    await expectDatesReadable(tab, scheme)
     await tab.close()
   }
 })

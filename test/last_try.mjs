@@ -17,20 +17,19 @@ const screens = [{ width: 1024, height: 720, scheme: "light" }, { width: 1440, h
 
 // The functions from here to `withSite` run in the page.
 async function firstButtons() {
-  while (!document.querySelector(".inspector")) await new Promise(requestAnimationFrame)
-  for (let frame = 0; frame < 3; frame++) await new Promise(requestAnimationFrame)
-  return [...document.querySelectorAll("#copy-now, #reload-now")].map(button => button.getBoundingClientRect().toJSON())
+  await settle()
+  return all("#copy-now, #reload-now").map(button => button.getBoundingClientRect().toJSON())
 }
 
-async function press(label) {
+async function lineAfter(label) {
   const status = document.querySelector(".last-try[role=status]")
   let isAnnounced = false
   new MutationObserver(() => isAnnounced = true).observe(status, { subtree: true, childList: true, characterData: true })
-  ;[...document.querySelectorAll(".try-buttons button")].find(button => button.textContent === label).click()
-  do await new Promise(requestAnimationFrame); while (document.querySelector(".play").textContent === "Pause")
+  press(label)
+  await waitUntilPaused()
 
   const reds = [...status.querySelectorAll("*")].map(part => {
-    const [red, green, blue] = getComputedStyle(part).color.match(/[\d.]+/g).map(Number)
+    const { red, green, blue } = colorOf(part)
     return red > Math.max(green, blue) + 80
   })
   return { isAnnounced, reds: [...new Set(reds)] }
@@ -42,13 +41,12 @@ await withSite(process.env.SITE, async open => {
       const where = `after "${label}" at #${link}, ${screen.width} wide`
       const tab = await open(link, screen)
       const before = await tab.run(firstButtons)
-      assert.deepEqual(await tab.run(press, label), { isAnnounced: true, reds: [isRed] }, `the line is wrong ${where}`)
+      assert.deepEqual(await tab.run(lineAfter, label), { isAnnounced: true, reds: [isRed] }, `the line is wrong ${where}`)
       assert.deepEqual(await tab.run(firstButtons), before, `the buttons moved ${where}`)
       await tab.close()
     }
   }
 
   const tab = await open("69500/shop-3/69500.copy.shop-3", screens[0])
-  await tab.run(firstButtons)
-  assert((await tab.run(press, "Copy now")).isAnnounced, "a try that reads as the last did isn't announced")
+  assert((await tab.run(lineAfter, "Copy now")).isAnnounced, "a try that reads as the last did isn't announced")
 })

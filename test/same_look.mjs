@@ -21,8 +21,7 @@ const hoursPlayed = 7
 const lastHour = 1464
 
 // The functions from here to `look` run in the page.
-async function pauseAtChapters() {
-  while (!document.querySelector(".inspector")) await new Promise(requestAnimationFrame)
+function pauseAtChapters() {
   document.querySelector("[role=switch]").click()
 }
 
@@ -32,25 +31,24 @@ async function scrub(hour) {
 
   // Until "change", the page takes the thumb to be held, and doesn't move it.
   for (const name of ["input", "change"]) slider.dispatchEvent(new Event(name, { bubbles: true }))
-  await new Promise(requestAnimationFrame)
+  await paint()
 }
 
 async function play() {
-  const button = document.querySelector(".play")
-  button.click()
-  do await new Promise(requestAnimationFrame); while (button.textContent === "Pause")
+  press("Play")
+  await waitUntilPaused()
 }
 
 // Whatever is moving by the viewer's clock, or is set to when its style next changes.
 async function timedParts() {
-  for (let frame = 0; frame < 3; frame++) await new Promise(requestAnimationFrame)
+  await settle()
   const isTimed = element => [null, "::before", "::after"].some(part => {
     const style = getComputedStyle(element, part)
     return style.animationName !== "none" || /[1-9]/.test(style.transitionDuration + style.transitionDelay)
   })
   const timed = [
     ...document.getAnimations().map(animation => animation.effect.target),
-    ...[...document.querySelectorAll("*")].filter(element => element instanceof SVGAnimationElement || isTimed(element)),
+    ...all("*").filter(element => element instanceof SVGAnimationElement || isTimed(element)),
   ]
   return [...new Set(timed.map(element => [element.localName, ...element.classList].join(".")))]
 }

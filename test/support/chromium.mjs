@@ -5,6 +5,7 @@ import { mkdtemp, readFile, rm } from "node:fs/promises"
 import { createServer } from "node:http"
 import { tmpdir } from "node:os"
 import { extname, join } from "node:path"
+import * as inPage from "./in_page.mjs"
 
 const contentTypes = { ".html": "text/html", ".js": "text/javascript", ".css": "text/css", ".svg": "image/svg+xml" }
 
@@ -64,28 +65,37 @@ async function openTab(send, url, { width, height, scheme, hasTouch = false, has
   })
   await ask("Page.navigate", { url })
 
+  async function evaluate(expression) {
+    const reply = await ask("Runtime.evaluate", { expression, awaitPromise: true, returnByValue: true })
+    if (reply.exceptionDetails) throw new Error(reply.exceptionDetails.exception.description)
+    return reply.result.value
+  }
+
   return {
-    // The function runs in the page, so it can use nothing of this script but its arguments.
-    async run(code, ...values) {
-      const expression = `(${code})(...${JSON.stringify(values)})`
-      const reply = await ask("Runtime.evaluate", { expression, awaitPromise: true, returnByValue: true })
-      if (reply.exceptionDetails) throw new Error(reply.exceptionDetails.exception.description)
-      return reply.result.value
-    },
+    // The function runs in the page, so it can use nothing of its script but its arguments, and the
+    // functions that `define` has put there.
+    run: (code, ...values) => evaluate(`(${code})(...${JSON.stringify(values)})`),
+    define: (...functions) => evaluate(functions.join("\n")),
     resize,
     screenshot: async () => Buffer.from((await ask("Page.captureScreenshot", { optimizeForSpeed: true })).data, "base64"),
     close: () => send("Target.closeTarget", { targetId }),
   }
 }
 
-// Gives `steps` a function that opens a tab, from a link's fragment and a screen.
+// Gives `steps` a function that opens a tab, from a link's fragment and a screen, and waits for the
+// link's card.
 export async function withSite(folder, steps) {
   const address = await serve(folder)
   const profile = await mkdtemp(join(tmpdir(), "chromium-"))
   const browser = launch(profile)
   const [send, exited] = [connect(browser), once(browser, "exit")]
   try {
-    await steps((fragment, screen) => openTab(send, `${address}#${fragment}`, screen))
+    await steps(async (fragment, screen) => {
+      const tab = await openTab(send, `${address}#${fragment}`, screen)
+      await tab.define(...Object.values(inPage))
+      await tab.run(inPage.waitFor, ".inspector")
+      return tab
+    })
   } finally {
     send("Browser.close")
     await exited

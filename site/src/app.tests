@@ -151,6 +151,22 @@ test "in a short, wide window, a card's name, days and buttons are in sight with
   }
 }
 
+test "in a wide window up to 600 high, the chapter goes under the stage while a card is open" {
+  tab = open_sized(960, 600, "/#80640/cdn-4")
+  expect chapter_place(tab) == "under the stage"
+  tab.click("Close")
+  expect chapter_place(tab) == "beside the stage"
+  taller = open_sized(960, 601, "/#80640/cdn-4")
+  expect taller.count(css(".inspector")) == 1 and chapter_place(taller) == "beside the stage"
+}
+
+fn chapter_place(tab: BrowserTab) -> Text {
+  (chapter, stage) = (tab.bounding_box(css(".narrator")), tab.bounding_box(css(".stage")))
+  if chapter.x == stage.x and chapter.y >= stage.y + stage.height { return "under the stage" }
+  if chapter.y == stage.y and chapter.x >= stage.x + stage.width { return "beside the stage" }
+  "somewhere else"
+}
+
 test "another server's card opens at its top, though the last one was scrolled to its foot" {
   set_time_limit(120s)
   tab = open_sized(667, 375, "/#50000/cdn-2")

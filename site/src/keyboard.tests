@@ -1,6 +1,6 @@
 import test_tabs { BrowserTab, css }
 import ./calendar { march }
-import ./views/driving { open_at, owl, today }
+import ./views/driving { open_at, open_sized, owl, today }
 
 with test_tabs
 
@@ -17,6 +17,19 @@ test "each key moves the time as the guide says" {
     ("p", "Sun Mar 7, 03:00"),
   ]
   for (key, time) in steps {
+    tab.press(key)
+    expect today(tab) == time
+  }
+}
+
+test "the keys stop at the season's ends, and N does nothing in the last chapter" {
+  tab = open_sized(1280, 720, "/#30")
+  tab.press("left")
+  expect today(tab) == "Mon Mar 1, 00:00"
+  tab.visit("/#87000")
+  for (key, time) in [
+    ("n", "Fri Apr 30, 10:00"), ("right", "Sat May 1, 00:00"), ("p", "Thu Apr 29, 03:00"),
+  ] {
     tab.press(key)
     expect today(tab) == time
   }

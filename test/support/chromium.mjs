@@ -77,23 +77,25 @@ async function openTab(send, url, { width, height, scheme, hasTouch = false, has
     run: (code, ...values) => evaluate(`(${code})(...${JSON.stringify(values)})`),
     define: (...functions) => evaluate(functions.join("\n")),
     resize,
+    mouse: (type, button, { x, y }) => ask("Input.dispatchMouseEvent", { type, button, x, y, clickCount: 1 }),
+    refuseClipboard: () => send("Browser.setPermission", { permission: { name: "clipboard-write" }, setting: "denied" }),
     screenshot: async () => Buffer.from((await ask("Page.captureScreenshot", { optimizeForSpeed: true })).data, "base64"),
     close: () => send("Target.closeTarget", { targetId }),
   }
 }
 
 // Gives `steps` a function that opens a tab, from a link's fragment and a screen, and waits for the
-// link's card.
+// link's card. For a link with no card, pass a selector for something else to wait for.
 export async function withSite(folder, steps) {
   const address = await serve(folder)
   const profile = await mkdtemp(join(tmpdir(), "chromium-"))
   const browser = launch(profile)
   const [send, exited] = [connect(browser), once(browser, "exit")]
   try {
-    await steps(async (fragment, screen) => {
+    await steps(async (fragment, screen, awaited = ".inspector") => {
       const tab = await openTab(send, `${address}#${fragment}`, screen)
       await tab.define(...Object.values(inPage))
-      await tab.run(inPage.waitFor, ".inspector")
+      await tab.run(inPage.waitFor, awaited)
       return tab
     })
   } finally {

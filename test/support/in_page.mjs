@@ -8,6 +8,11 @@ export function press(label) {
   all("button").find(button => (button.ariaLabel ?? button.textContent) === label).click()
 }
 
+export function middleOf(selector) {
+  const { x, y, width, height } = document.querySelector(selector).getBoundingClientRect()
+  return { x: x + width / 2, y: y + height / 2 }
+}
+
 export function colorOf(element) {
   const [red, green, blue] = getComputedStyle(element).color.match(/[\d.]+/g).map(Number)
   return { red, green, blue }

@@ -83,6 +83,20 @@ test "a hop in the season's last six hours lands at its end, and an earlier one 
   expect tab.count(css(".wings")) == 0 and ribbon_under(tab, "cdn-4") == 1
 }
 
+test "a late rescue stops the replay at the season's end, which is where stepping finds its hop" {
+  tab = open_sized(1280, 720, "/#87700/cdn-4")
+  tab.click("Copy now")
+  driving.reload(tab)
+  expect today(tab) == "Sat May 1, 00:00" and tab.is_visible("Replay")
+  expect ribbon_under(tab, "cdn-4") == 1 and tab.count(css(".wings")) == 0
+  expect standing(tab) == "58 days left, Up to date"
+  expect tab.texts(css(".site-4 .ending")) == ["down for 42 h"]
+  tab.click("Previous event")
+  expect today(tab) == "Fri Apr 30, 21:40"
+  tab.click("Next event")
+  expect today(tab) == "Sat May 1, 00:00"
+}
+
 test "a reload that achieves nothing at the season's end leaves its owl just as it was" {
   (name, words) = each(("cdn-4", "Expired, Down"), ("web-1", "30 days left, Up to date"))
   tab = open_sized(1280, 720, "/#87840/{name}")

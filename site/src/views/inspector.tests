@@ -1,6 +1,6 @@
 import test_tabs { BrowserTab, css, open_tab }
 import ../calendar { Minute, april, march }
-import ./driving { marks, open_at, owl, scrub }
+import ./driving { marks, open_at, open_sized, owl, scrub }
 
 with test_tabs
 
@@ -39,7 +39,8 @@ test "when mx-2's file arrives, its reload is due, and its earlier one isn't den
 
 // A step's mark and words, where the first step is 1.
 fn step_at(link: Str, number: Int) -> Text {
-  open_tab("/#{link}").texts(css(".check:nth-child({number}) :is(em, small)")).join(": ")
+  tab = open_sized(1280, 720, "/#{link}")
+  tab.texts(css(".check:nth-child({number}) :is(em, small)")).join(": ")
 }
 
 test "a copy from before the issue is still missed, and the card says why" {
@@ -59,6 +60,17 @@ test "so is a reload from before the issue, unless there's a later one to tell o
     == "Missed: Its last reload, Mon Mar 1, 01:40, was before the issue."
   expect step_at("69500/shop-3/100.reload.shop-3,26000.reload.shop-3", 3)
     == "Missed: Fri Mar 19, 01:20. It reloaded the old file."
+}
+
+test "a reload from before the issue is only told of once it's missed, and a later one at once" {
+  old_file = "Sun Apr 4, 17:20. It reloaded the old file."
+  (reloaded, due, missed) = each(
+    (100, "Due now", "Missed: Its last reload, Mon Mar 1, 01:40, was before the issue."),
+    (50000, "Due now: {old_file}", "Missed: {old_file}"),
+  )
+  tried = "{reloaded}.reload.cdn-4,80640.copy.cdn-4"
+  expect step_at("82079/cdn-4/{tried}", 3) == due
+  expect step_at("82080/cdn-4/{tried}", 3) == missed
 }
 
 test "servers of one site can each be stuck at a different step" {

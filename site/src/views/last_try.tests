@@ -1,5 +1,5 @@
 import test_tabs { BrowserTab, css, open_tab, wait }
-import ./driving { copy_link, marks, owl, reload, scrub, standing, today }
+import ./driving { copy_link, marks, open_sized, owl, reload, scrub, standing, today }
 
 with test_tabs
 
@@ -63,6 +63,22 @@ test "a later try on another server doesn't replace it, whether in that site or 
   expect line(tab) == "Your last try, Sun Mar 14, 04:40: Cause fixed on mx-2."
   tab.click(owl("api-2"))
   expect line(tab) == ""
+}
+
+test "the line and Your tries agree on what came of each try, across sites in one minute" {
+  tried = "50000.reload.cdn-2,50000.copy.mx-2,50000.reload.web-1,50000.reload.mx-2,50001.copy.cdn-4"
+  tab = open_sized(1280, 720, "/#50000/mx-2/{tried}")
+  expect line(tab) == "Red: Your last try, Sun Apr 4, 17:20: mx-2 reloaded the old file."
+  tab.click("Your tries")
+  listed: List<Text> = [
+    "cdn-2 failed to reload. Its config was missing a semicolon.",
+    "Copy to mx-2 failed. Its disk was full.",
+    "web-1 reloaded, with nothing new.",
+    "mx-2 reloaded the old file.",
+    "Still ahead.",
+  ]
+  expect tab.texts(css(".try p")) == listed
+  expect tab.texts(css(".try.is-trouble p")) == [0, 1, 3].map(number => listed[number])
 }
 
 test "a refused try doesn't replace it" {

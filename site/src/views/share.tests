@@ -1,6 +1,6 @@
 import test_tabs { css, open_tab }
 import ../calendar { april }
-import ./driving { open_at, owl, scrub, standing, today }
+import ./driving { open_at, open_sized, owl, scrub, standing, today }
 
 with test_tabs
 
@@ -26,6 +26,13 @@ test "a link that's copied from a linked page has only the new moment" {
 test "a damaged link opens at the start" {
   tab = open_tab(each("/#soon", "/#-5/mx-2", "/#99999999999999999999", "/#0/nobody"))
   expect today(tab) == "Mon Mar 1, 00:00" and tab.count(css(".inspector")) == 0
+}
+
+test "a link to an unknown server's card opens with no card, and keeps its moment and its tries" {
+  tab = open_sized(1280, 720, "/#20000/nobody/20000.fix.mx-2")
+  expect today(tab) == "Sun Mar 14, 21:20" and tab.count(css(".inspector, .toast")) == 0
+  expect tab.texts(css(".masthead .opener b")) == ["1"]
+  expect tab.texts(css("#log b"))[0] == "Cause fixed on mx-2"
 }
 
 test "a link works a second time in the tab that it opened" {

@@ -1,5 +1,5 @@
 // One server's way through a renewal, put into words.
-import ./calendar { day, moment_text }
+import ./calendar { Minute, day, moment_text }
 import ./diagnosis { Holdup }
 import ./history
 import ./replay { Event, Snapshot }
@@ -101,15 +101,20 @@ fn copy_check(snapshot: Snapshot, seat: Size) -> Check {
     :due => false
   }
 
+  // This follows from the last, but `checks` needs it spelled out.
+  claim result.detail != "No copy was ever attempted." or last_copy is none
+
   title = "Copy the new file"
   if snapshot.since_delivery(seat).first() is some(copied) { return reported(title, :done, copied) }
-  if diagnosis.failed_copy(snapshot, seat) is some(failure) {
-    return reported(title, :failed, failure)
+  (mark, detail): (Mark, Text) = match last_go(snapshot, step => step.is_copy_to(seat)) {
+    // The file hasn't come, so any copy since the issue is one that failed.
+    :since_issue(failure) => return reported(title, :failed, failure)
+    _ if not diagnosis.is_straggler(snapshot, seat) => (:pending, "")
+    :before_issue(at) => (:missed, "Its last copy, {moment_text(at)}, was before the issue.")
+    :untried => (:missed, "No copy was ever attempted.")
   }
 
-  if not diagnosis.is_straggler(snapshot, seat) { return Check { title, mark: :pending } }
-  too_soon = before_issue_text(snapshot, "copy", :copied(seat), :copy_failed(seat))
-  Check { title, mark: :missed, detail: too_soon else "No copy was ever attempted." }
+  Check { title, mark, detail }
 }
 
 fn reload_check(snapshot: Snapshot, seat: Size) -> Check {
@@ -117,19 +122,11 @@ fn reload_check(snapshot: Snapshot, seat: Size) -> Check {
   spec newest = history.newest(events)
   spec needs_reload = history.serving(events, seat) < newest == history.on_disk(events, seat)
   spec has_failed = history.has_failed_reload(events, seat)
-  spec last_reload = events.find_last_where(
-    event => event.step == :reloaded(seat) or event.step == :reload_failed(seat)
-  )
-  spec has_had_a_day = any i, event in events {
-    event.at <= snapshot.now - day and history.on_disk(events[..i + 1], seat) == newest
-  }
-
+  spec is_late = needs_reload and not has_failed and is_overdue(snapshot)
   claim (result.mark == :done) == (0 < newest == history.serving(events, seat))
   claim (result.mark == :failed) == (needs_reload and has_failed)
-  claim (result.mark == :missed)
-    == (needs_reload and not has_failed and is_overdue(snapshot) and has_had_a_day)
-  claim (result.mark == :due)
-    == (needs_reload and not has_failed and is_overdue(snapshot) and not has_had_a_day)
+  claim (result.mark == :missed) == (is_late and has_had_a_day(snapshot, seat))
+  claim (result.mark == :due) == (is_late and not has_had_a_day(snapshot, seat))
 
   claim match result.mark {
     :done => any i, event in events {
@@ -138,21 +135,11 @@ fn reload_check(snapshot: Snapshot, seat: Size) -> Check {
     }
     :failed => events.last_where(event => event.step == :reload_failed(seat)) is some(failure)
       and reports(result, failure)
-    :missed | :due | :pending => match history.last_told_to_reload(events, seat) {
-      some(told) if told.step == :reloaded(seat) =>
-        result.detail == "{moment_text(told.at)}. It reloaded the old file."
-      some(told) => result.detail == "{moment_text(told.at)}. It failed to reload the old file."
-      none if result.mark != :missed => result.detail == ""
-      none => match last_reload {
-        some(i) => history.newest(events[..i]) < newest
-          and result.detail == "Its last reload, {moment_text(events[i].at)}, was before the issue."
-        none => result.detail == "Nothing has told it to reload."
-      }
-    }
+    :missed | :due | :pending => tells_of_last_reload(result, events, seat)
   }
 
   // This follows from the last, but `checks` needs it spelled out.
-  claim result.detail != "Nothing has told it to reload." or last_reload is none
+  claim result.detail != "Nothing has told it to reload." or last_reload(events, seat) is none
 
   title = "Reload with it"
   if diagnosis.good_reload(snapshot, seat) is some(reloaded) {
@@ -163,39 +150,69 @@ fn reload_check(snapshot: Snapshot, seat: Size) -> Check {
     return reported(title, :failed, failure)
   }
 
-  early_reload = early_reload_text(snapshot, seat)
-  delivery = snapshot.since_delivery(seat).first()
-  has_waited = delivery is some(copied) and snapshot.now - copied.at >= reload_time
-  prove has_waited == (newest > 0 and has_had_a_day)
-  if delivery is none or not diagnosis.is_straggler(snapshot, seat) {
-    return Check { title, mark: :pending, detail: early_reload else "" }
-  }
+  mark = awaited_reload_mark(snapshot, seat)
+  last = last_go(snapshot, step => step.is_reload_of(seat))
+  Check { title, mark, detail: awaited_reload_text(mark, last) }
+}
 
-  if not has_waited {
-    return Check { title, mark: :due, detail: early_reload else "" }
-  }
+// A reload is awaited until it has worked or failed with the new file on the disk.
+fn awaited_reload_mark(snapshot: Snapshot, seat: Size) -> Mark {
+  copied = snapshot.since_delivery(seat).first() else return :pending
+  if not diagnosis.is_straggler(snapshot, seat) { return :pending }
+  if snapshot.now - copied.at < reload_time { :due } else { :missed }
+}
 
-  too_soon = before_issue_text(snapshot, "reload", :reloaded(seat), :reload_failed(seat))
-  Check {
-    title,
-    mark: :missed,
-    detail: early_reload else too_soon else "Nothing has told it to reload.",
+table awaited_reload_text(mark: Mark, last: LastGo) -> Text {
+  _       | :since_issue(reload) => early_reload_text(reload)
+  :missed | :before_issue(at)    => "Its last reload, {moment_text(at)}, was before the issue."
+  :missed | :untried             => "Nothing has told it to reload."
+  _       | _                    => ""
+}
+
+fn early_reload_text(reload: Event) -> Text {
+  verb = if reload.step is :reloaded(_) { "reloaded" } else { "failed to reload" }
+  "{moment_text(reload.at)}. It {verb} the old file."
+}
+
+// A server's last go at a step, whether or not it worked, and which side of the latest issue it
+// came on. Until there's been an issue, every go is before it.
+type LastGo = untried | before_issue(Minute) | since_issue(Event)
+
+fn last_go(snapshot: Snapshot, is_step: fn(Step) -> Bool) -> LastGo {
+  events = snapshot.events
+  last = events.find_last_where(event => is_step(event.step)) else return :untried
+  issue = events.size - snapshot.since_renewal().size
+  if last < issue { :before_issue(events[last].at) } else { :since_issue(events[last]) }
+}
+
+// Whether the newest file has been on a server's disk for a day.
+spec fn has_had_a_day(snapshot: Snapshot, seat: Size) -> Bool {
+  events = snapshot.events
+  any i, event in events {
+    event.at <= snapshot.now - day
+      and history.on_disk(events[..i + 1], seat) == history.newest(events)
   }
 }
 
-// Describes a server's last go at a step, whether or not it worked, when it's had none since the
-// issue.
-fn before_issue_text(snapshot: Snapshot, noun: Str, success: Step, failure: Step) -> Text? {
-  last = try snapshot.events.last_where(event => event.step == success or event.step == failure)
-  "Its last {noun}, {moment_text(last.at)}, was before the issue."
+spec fn last_reload(events: [Event], seat: Size) -> Size? {
+  events.find_last_where(
+    event => event.step == :reloaded(seat) or event.step == :reload_failed(seat)
+  )
 }
 
-// Describes a server's last reload of this renewal, when it's had none since the new file came.
-fn early_reload_text(snapshot: Snapshot, seat: Size) -> Text? {
-  told = try snapshot.since_renewal()
-    .last_where(event => event.step == :reloaded(seat) or event.step == :reload_failed(seat))
-  outcome = if told.step == :reloaded(seat) { "reloaded" } else { "failed to reload" }
-  "{moment_text(told.at)}. It {outcome} the old file."
+// Whether these are the right words under a reload that's neither done nor failed.
+spec fn tells_of_last_reload(check: Check, events: [Event], seat: Size) -> Bool {
+  match history.last_told_to_reload(events, seat) {
+    some(told) if told.step == :reloaded(seat) =>
+      check.detail == "{moment_text(told.at)}. It reloaded the old file."
+    some(told) => check.detail == "{moment_text(told.at)}. It failed to reload the old file."
+    none if check.mark != :missed => check.detail == ""
+    none => match last_reload(events, seat) {
+      some(i) => history.newest(events[..i]) < history.newest(events)
+        and check.detail == "Its last reload, {moment_text(events[i].at)}, was before the issue."
+      none => check.detail == "Nothing has told it to reload."
+    }
+  }
 }
 
 spec fn is_overdue(snapshot: Snapshot) -> Bool {

@@ -91,9 +91,7 @@ pub fn pose(snapshot: Snapshot, seat: Size, camera: Camera) -> Pose {
 
   serving = snapshot.site.servers[seat].serving
   perched = Pose { x: perch_x(snapshot, seat, serving, camera), level: F64(serving) }
-  reload = snapshot.events.last_where(
-    event => event.step == :reloaded(seat) or event.step == :reload_failed(seat)
-  ) else return perched
+  reload = snapshot.events.last_where(event => event.step.is_reload_of(seat)) else return perched
   if snapshot.now >= landing(reload.at) { return perched }
 
   // Any reload makes a badge jump. If it achieved nothing, the badge lands where it was.
@@ -116,7 +114,7 @@ fn lift(snapshot: Snapshot, seat: Size) -> F64 {
   for event in snapshot.events {
     invariant 0 <= highest <= hop_time * hop_time / 4
 
-    if event.step != :reloaded(seat) and event.step != :reload_failed(seat) { continue }
+    if not event.step.is_reload_of(seat) { continue }
     flown = minutes_flown(event.at, snapshot.now)
     highest = max(highest, flown * (hop_time - flown))
   }

@@ -24,6 +24,15 @@ pub fn Step.seat(self) -> Size? {
   }
 }
 
+// These two count a step that failed, as well as one that worked.
+pub fn Step.is_copy_to(self, seat: Size) -> Bool {
+  self == :copied(seat) or self == :copy_failed(seat)
+}
+
+pub fn Step.is_reload_of(self, seat: Size) -> Bool {
+  self == :reloaded(seat) or self == :reload_failed(seat)
+}
+
 // `on_disk` and `serving` are positions in the site's certificates. A server only reads its file
 // when it reloads, so the two can differ for weeks.
 pub data Server { name: Text, on_disk: Size = 0, serving: Size = 0 }

@@ -1,14 +1,10 @@
-// The events of all the sites as one log, and the moments to stop at when stepping through it.
+// The events of all the sites as one log.
 import ./calendar { Minute, date_text }
 import ./causes
 import ./history
-import ./layout { unroll_time }
 import ./replay { Event, Snapshot }
-import ./rerun
-import ./season
 import ./sites { certificate_lifetime }
-import ./story { your_turn }
-import ./tries { Tries }
+import ./stepping
 
 pub data Entry {
   key id: Text,
@@ -60,7 +56,7 @@ fn entry_for(snapshot: Snapshot, site: Size, number: Size) -> Entry {
     text: describe(snapshot, number),
     note: event.note,
     is_trouble: is_trouble(snapshot, number),
-    stop: stop_for(event),
+    stop: stepping.stop_for(event),
     try_number: event.try_number,
   }
 }
@@ -104,31 +100,4 @@ fn reload_outcome(before: [Event], seat: Size) -> Outcome {
   rollout = before[issued..]
   copied = rollout.find_where(event => event.step == :copied(seat)) else return :old_file
   if rollout[copied..].any(event => event.step == :reloaded(seat)) { :nothing_new } else { :moved }
-}
-
-// An event is best seen once its ribbon has unrolled, or its badge has landed.
-fn stop_for(event: Event) -> Minute {
-  match event.step {
-    :issued => event.at + unroll_time
-    :reloaded(_) | :reload_failed(_) => layout.landing(event.at)
-    else => event.at
-  }
-}
-
-// Stepping over "Your turn" would give away its answer.
-fn stops(tried: Tries) -> List<Minute> {
-  at_events = rerun.at(tried, season.end).flat_map(snapshot => snapshot.events.map(stop_for))
-  (at_events + [your_turn]).sorted()
-}
-
-pub fn next_stop(tried: Tries, now: Minute) -> Minute {
-  claim if now < your_turn { now < result <= your_turn }
-
-  stops(tried).first_where(stop => stop > now) else season.end
-}
-
-pub fn previous_stop(tried: Tries, now: Minute) -> Minute {
-  claim if now > your_turn { your_turn <= result < now }
-
-  stops(tried).last_where(stop => stop < now) else 0
 }

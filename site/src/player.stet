@@ -1,11 +1,11 @@
 // The replay's state. All that's shown of the season is derived from `now` and `tried`.
 import ./calendar { Minute }
-import ./journal
 import ./layout
 import ./pace { Speed }
 import ./playhead { Playhead }
 import ./rerun
 import ./season { Pick }
+import ./stepping
 import ./story
 import ./tries { Action, Tries, Try }
 
@@ -30,9 +30,9 @@ pub fn seek(to: Minute) {
   @head.seek(to)
 }
 
-pub fn next_event() { seek(journal.next_stop(@tried, @now)) }
+pub fn next_event() { seek(stepping.next_stop(@tried, @now)) }
 
-pub fn previous_event() { seek(journal.previous_stop(@tried, @now)) }
+pub fn previous_event() { seek(stepping.previous_stop(@tried, @now)) }
 
 pub fn next_chapter() {
   if not story.is_last_chapter(@now) { seek(story.next_start(@now)) }

@@ -26,8 +26,8 @@ fn lasting(events: [Event], seat: Size, failure: Step, success: Step) -> Event? 
     or result == events.last_where(event => event.step == failure and event.try_number is none)
 
   latest = try events.last_where(event => {
-    is_outcome = event.step == failure or event.step == success
-    event.step == :fixed(seat) or (is_outcome and event.try_number is none)
+    is_that_step = event.step == failure or event.step == success
+    event.step == :fixed(seat) or (is_that_step and event.try_number is none)
   })
 
   if latest.step == failure { latest } else { none }

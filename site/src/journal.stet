@@ -5,6 +5,7 @@ import ./history
 import ./replay { Event, Snapshot }
 import ./sites { certificate_lifetime }
 import ./stepping
+import ./tries { Tries }
 
 pub data Entry {
   key id: Text,
@@ -28,8 +29,19 @@ pub fn entries(snapshots: [Snapshot]) -> List<Entry> {
   all.sorted_by(entry => (entry.at, entry.try_number.map(number => number + 1) else 0)).reversed()
 }
 
+// What came of a try, as both its card and "Your tries" tell it. The text has the reason if it
+// failed, and trouble is shown in red.
+pub data TryReport { text: Text, is_trouble: Bool }
+
+pub fn report_on_try(snapshots: [Snapshot], all: Tries, try_number: Size) -> TryReport {
+  site = all.list[try_number].pick.site
+  entry = of_try(snapshots[site], site, try_number)
+    else return TryReport { text: "Still ahead.", is_trouble: false }
+  TryReport { text: "{entry.text}. {entry.note}".trim(), is_trouble: entry.is_trouble }
+}
+
 // The log's entry for one of a site's tries. There's none until the replay has reached it.
-pub fn of_try(snapshot: Snapshot, site: Size, try_number: Size) -> Entry? {
+fn of_try(snapshot: Snapshot, site: Size, try_number: Size) -> Entry? {
   claim (result is none) == every event in snapshot.events { event.try_number != try_number }
   claim if result is some(entry) {
     any number, event in snapshot.events {
@@ -39,12 +51,6 @@ pub fn of_try(snapshot: Snapshot, site: Size, try_number: Size) -> Entry? {
 
   number = try snapshot.events.find_where(event => event.try_number == try_number)
   entry_for(snapshot, site, number)
-}
-
-// What came of a try, with the reason if it failed.
-pub fn outcome_text(outcome: Entry?) -> Text {
-  entry = outcome else return "Still ahead."
-  "{entry.text}. {entry.note}".trim()
 }
 
 fn entry_for(snapshot: Snapshot, site: Size, number: Size) -> Entry {
@@ -69,7 +75,7 @@ fn describe(snapshot: Snapshot, number: Size) -> Text {
     :issued => "New certificate issued, good to {date_text(event.at + certificate_lifetime)}"
     :copied(seat) => "File copied to {servers[seat].name}"
     :copy_failed(seat) => "Copy to {servers[seat].name} failed"
-    :reloaded(seat) => match reload_outcome(snapshot.events[..number], seat) {
+    :reloaded(seat) => match reload_effect(snapshot.events[..number], seat) {
       :moved => "{servers[seat].name} reloaded and moved"
       :old_file => "{servers[seat].name} reloaded the old file"
       :nothing_new => "{servers[seat].name} reloaded, with nothing new"
@@ -84,15 +90,15 @@ fn describe(snapshot: Snapshot, number: Size) -> Text {
 fn is_trouble(snapshot: Snapshot, number: Size) -> Bool {
   match snapshot.events[number].step {
     :validation_failed | :copy_failed(_) | :reload_failed(_) => true
-    :reloaded(seat) => reload_outcome(snapshot.events[..number], seat) == :old_file
+    :reloaded(seat) => reload_effect(snapshot.events[..number], seat) == :old_file
     :attempted | :issued | :copied(_) | :fixed(_) => false
   }
 }
 
-type Outcome = moved | old_file | nothing_new
+type ReloadEffect = moved | old_file | nothing_new
 
-// What comes of reloading a server after these events.
-fn reload_outcome(before: [Event], seat: Size) -> Outcome {
+// What reloading a server does after these events.
+fn reload_effect(before: [Event], seat: Size) -> ReloadEffect {
   claim (result == :old_file) == (history.on_disk(before, seat) != history.newest(before))
   claim (result == :nothing_new) == (history.serving(before, seat) == history.newest(before))
 

@@ -53,7 +53,7 @@ fn weave(own: [Event], list: [Try], site: Size) -> List<Event> {
   events
 }
 
-// What comes of a try that follows these events.
+// A try's outcome is the event that comes of it, when it follows these.
 fn outcome(before: [Event], tried: Try, number: Size) -> Event {
   claim weaving.is_outcome(result, before, tried, number)
 

@@ -9,16 +9,16 @@ import ../season { Pick }
 pub view LastTry(pick: Pick) {
   <div class="last-try" role="status">
     if player.tried.last_on(pick, player.now) is some(number) {
-      <Line key={number} site={pick.site} number={number}/>
+      <Line key={number} number={number}/>
     }
   </div>
 }
 
-view Line(site: Size, number: Size) {
+view Line(number: Size) {
   time = moment_text(player.tried.list[number].at)
-  outcome = journal.of_try(player.snapshots[site], site, number)
+  report = journal.report_on_try(player.snapshots, player.tried, number)
 
-  <p class.is-trouble={outcome is some(entry) and entry.is_trouble}>
-    "Your last try, {time}: " <b>{journal.outcome_text(outcome)}</b>
+  <p class.is-trouble={report.is_trouble}>
+    "Your last try, {time}: " <b>{report.text}</b>
   </p>
 }

@@ -4,7 +4,7 @@ import extra/data_table
 import widgets/dialog { Sheet }
 import ../calendar { moment_text }
 import ../comparison { Comparison }
-import ../journal { Entry }
+import ../journal
 import ../keyboard
 import ../player
 import ../season
@@ -49,7 +49,9 @@ pub view TryList() {
       <p>"You haven't tried anything yet. Tap an owl, and press a button on its card."</p>
     } else {
       <Comparisons/>
-      <Rows/>
+      <ol>
+        for number, tried in player.tried.list key number { <Row number={number} tried={tried}/> }
+      </ol>
       <button on.click={remove_all()}>"Remove all"</button>
     }
   </Sheet>
@@ -66,32 +68,15 @@ fn remove(number: Size) {
   if left == 0 { @is_open = false } else { Window.focus("remove-try-{min(number, left - 1)}") }
 }
 
-view Rows() {
-  live entries = journal.entries(player.snapshots)
-
-  <ol>
-    for number, tried in player.tried.list key number {
-      <Row
-        number={number}
-        tried={tried}
-        outcome={@entries.first_where(entry => entry.try_number == number)}
-      />
-    }
-  </ol>
-}
-
-// A try has no outcome until the replay has reached it.
-view Row(number: Size, tried: Try, outcome: Entry?) {
+view Row(number: Size, tried: Try) {
   title = "{tried.action.verb} {tried.pick.name()}"
+  report = journal.report_on_try(player.snapshots, player.tried, number)
 
-  <li
-    class="try site-{tried.pick.site}"
-    class.is-trouble={outcome is some(entry) and entry.is_trouble}
-  >
+  <li class="try site-{tried.pick.site}" class.is-trouble={report.is_trouble}>
     <div>
       <b>{title}</b>
       <small>{moment_text(tried.at)}</small>
-      <p>{journal.outcome_text(outcome)}</p>
+      <p>{report.text}</p>
     </div>
     <button
       id="remove-try-{number}"

@@ -3,7 +3,7 @@ import ./driving { copy_link, scrub, today }
 
 with test_tabs
 
-fn outcomes(tab: BrowserTab) -> List<Text> { tab.texts(css(".try p")) }
+fn reports(tab: BrowserTab) -> List<Text> { tab.texts(css(".try p")) }
 
 test "the list compares the shop with her reload and without" {
   tab = open_tab("/#80640/shop-3/30000.reload.shop-3")
@@ -18,18 +18,18 @@ test "a try that's still ahead is listed, by time, and gets its outcome as the t
   tab.click("Your tries")
   expect tab.texts(css(".try :is(b, small)"))
     == ["Fix the cause on web-1", "Mon Mar 1, 01:00", "Reload shop-3", "Sun Mar 21, 20:00"]
-  expect outcomes(tab) == ["Nothing to fix on web-1.", "Still ahead."]
+  expect reports(tab) == ["Nothing to fix on web-1.", "Still ahead."]
   tab.press("shift+right")
-  expect today(tab) == "Sun Mar 21, 20:59" and outcomes(tab)[1] == "shop-3 reloaded and moved."
+  expect today(tab) == "Sun Mar 21, 20:59" and reports(tab)[1] == "shop-3 reloaded and moved."
 }
 
 test "removing a fix makes the copy after it fail" {
   tab = open_tab("/#20000/mx-2/20000.copy.mx-2,20000.fix.mx-2,20000.copy.mx-2")
   tab.click("Your tries")
   failed = "Copy to mx-2 failed. Its disk was full."
-  expect outcomes(tab) == [failed, "Cause fixed on mx-2.", "File copied to mx-2."]
+  expect reports(tab) == [failed, "Cause fixed on mx-2.", "File copied to mx-2."]
   tab.click("Remove try 2: Fix the cause on mx-2")
-  expect outcomes(tab) == [failed, failed]
+  expect reports(tab) == [failed, failed]
   tab.click("Close your tries")
   scrub(tab, 60000)
   expect tab.texts(css(".site-2 .renewal")) == ["Finished Apr 9"]

@@ -23,6 +23,6 @@ test timed_declarations {
 test "no style sheet has a transition or an animation, and the look's transitions are turned off" {
   expect timed_declarations(page_sheet) == ["transition: none"]
   sheets = sources.filter(((name, _)) => name.ends_with(".css"))
-  expect sheets.any(((name, _)) => name == "views/owl.css")
+  expect sheets.any(((name, _)) => name == "views/owl_drawing.css")
   for (name, sheet) in sheets { expect (name, timed_declarations(sheet)) == (name, []) }
 }

@@ -6,7 +6,7 @@ import ../layout
 import ../replay { Snapshot }
 import ../season { Pick }
 import ../selection
-import ./owl { Owl }
+import ./owl_drawing { OwlDrawing }
 
 pub view Badge(snapshot: Snapshot, pick: Pick, camera: Camera) {
   seat = pick.seat
@@ -27,7 +27,7 @@ pub view Badge(snapshot: Snapshot, pick: Pick, camera: Camera) {
     style.left="{pose.x}px"
     style.width="{camera.seat_width}px"
   >
-    <Owl
+    <OwlDrawing
       name={server.name}
       time_left={time_left}
       standing={standing}

@@ -1,7 +1,7 @@
 // The drawing of a server: a small owl with its name and its days on its chest.
 import ../diagnosis { Standing }
 
-pub view Owl(
+pub view OwlDrawing(
   name: Str,
   time_left: Str,
   standing: Standing,

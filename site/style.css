@@ -15,7 +15,7 @@
   --bad: light-dark(#c2162e, #ff8f9a);
   --lifted: 0 6px 24px #2a213829;
 
-  /* How much of the bottom of the window a chosen badge has to stay clear of. */
+  /* How much of the bottom of the window a chosen owl has to stay clear of. */
   --covered-height: 100px;
 }
 

@@ -64,8 +64,8 @@ test "on a phone, a chosen server, its card and the controls are all in sight to
   is_linked = each(false, true)
   tab.visit(if is_linked { "/#69120/shop-3" } else { "/#69120" })
   if not is_linked { tab.tap("Show me") }
-  (badge, card) = (tab.bounding_box(owl("shop-3")), tab.bounding_box(css(".inspector")))
-  expect 0.0 <= badge.y and badge.y + badge.height <= card.y
+  (chosen, card) = (tab.bounding_box(owl("shop-3")), tab.bounding_box(css(".inspector")))
+  expect 0.0 <= chosen.y and chosen.y + chosen.height <= card.y
   expect card.y + card.height <= tab.bounding_box(css(".transport")).y
   expect tab.bounding_box(css(".today time")).y >= 0.0
   expect not tab.overflows_horizontally(css("html"))

@@ -38,7 +38,7 @@ pub fn Camera.new(width: F64, now: Minute, is_projected: Bool = false) -> Camera
     return Camera { width, origin, day_width, seat_width, is_narrow: false }
   }
 
-  // A full row of badges has to fit on either side of today's line.
+  // A full row of owls has to fit on either side of today's line.
   seat_width = min(usual_seat_width, width / (2.0 * most_seats))
   origin = width / 2.0 - in_days(now) * narrow_day_width
   Camera { width, origin, day_width: narrow_day_width, seat_width, is_narrow: true }

@@ -35,7 +35,7 @@ test "the keys stop at the season's ends, and N does nothing in the last chapter
   }
 }
 
-test "Space plays, unless it's pressing a badge, whose card Escape closes" {
+test "Space plays, unless it's pressing an owl, whose card Escape closes" {
   tab = open_at(march(10, 0))
   tab.press("space")
   expect tab.is_visible("Pause")

@@ -1,4 +1,4 @@
-// Where each ribbon and badge is. Every motion runs on the season's clock and not the viewer's, so
+// Where each ribbon and owl is. Every motion runs on the season's clock and not the viewer's, so
 // a hop can be paused halfway, and rewinding plays it backward.
 import ./calendar { Minute, hour }
 import ./camera { Camera, is_usual_time, spacing }
@@ -32,7 +32,7 @@ pub fn span(snapshot: Snapshot, certificate: Size, camera: Camera) -> Span {
   claim if is_usual { result.left == camera.x(dates.issued) }
   claim if is_usual and age >= 12 * hour { (result.right - camera.x(dates.expires)).abs() <= 0.001 }
 
-  // By the time that a badge can land on it, it has room for a full row, and reaches today's line.
+  // By the time that an owl can land on it, it has room for a full row, and reaches today's line.
   claim if is_usual and age >= 6 * hour {
     result.left + 230.0 <= result.right <= 10_000_000.0
       and (camera.day_width < 4.0 or result.left + 250.0 <= result.right)
@@ -62,13 +62,13 @@ pub fn span(snapshot: Snapshot, certificate: Size, camera: Camera) -> Span {
   Span { left, right: between(left, end, unrolled), rolled_up: 1.0 - unrolled }
 }
 
-// `x` is a badge's middle. `level` counts ribbons from the bottom, and is whole when it's perched.
+// `x` is an owl's middle. `level` counts ribbons from the bottom, and is whole when it's perched.
 pub data Pose { x: F64, level: F64, is_airborne: Bool = false }
 
 pub fn pose(snapshot: Snapshot, seat: Size, camera: Camera) -> Pose {
   spec served = snapshot.site.servers[seat].serving
 
-  // A badge is in the air for just the six hours after each of its own reloads, or for as much of
+  // An owl is in the air for just the six hours after each of its own reloads, or for as much of
   // them as the season has left.
   claim result.is_airborne == any event in snapshot.events {
     (event.step == :reloaded(seat) or event.step == :reload_failed(seat))
@@ -94,7 +94,7 @@ pub fn pose(snapshot: Snapshot, seat: Size, camera: Camera) -> Pose {
   reload = snapshot.events.last_where(event => event.step.is_reload_of(seat)) else return perched
   if snapshot.now >= landing(reload.at) { return perched }
 
-  // Any reload makes a badge jump. If it achieved nothing, the badge lands where it was.
+  // Any reload makes an owl jump. If it achieved nothing, the owl lands where it was.
   // Only the one that moved it carries it across, so that another in mid-hop doesn't set it back.
   crossing = snapshot.moves.last_where(move => move.seat == seat)
   from = crossing?.from else serving
@@ -106,7 +106,7 @@ pub fn pose(snapshot: Snapshot, seat: Size, camera: Camera) -> Pose {
   }
 }
 
-// Each reload has an arc that starts and ends at nothing, and a badge rides the highest of its own.
+// Each reload has an arc that starts and ends at nothing, and an owl rides the highest of its own.
 fn lift(snapshot: Snapshot, seat: Size) -> F64 {
   claim 0.0 <= result <= 0.56
 
@@ -133,7 +133,7 @@ spec fn is_on_ribbon(x: F64, snapshot: Snapshot, certificate: Size, camera: Came
     or ribbon.left < x < ribbon.right
 }
 
-// Badges queue behind today's line, and close up as those ahead of them hop off. They never leave
+// Owls queue behind today's line, and close up as those ahead of them hop off. They never leave
 // their ribbon, so they wait at the start of a fresh one, and are stranded at the end of an old
 // one.
 fn perch_x(snapshot: Snapshot, seat: Size, certificate: Size, camera: Camera) -> F64 {

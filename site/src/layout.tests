@@ -26,18 +26,18 @@ test "a ribbon unrolls from its issue date to its expiry date" {
   expect ends.map(end => (end.left, end.right)) == [(10.0, 10.0), (10.0, 685.0), (10.0, 910.0)]
 }
 
-test "a badge takes off at its reload and no sooner, and lands on the new ribbon" {
+test "an owl takes off at its reload and no sooner, and lands on the new ribbon" {
   expect pose_at(3 * day - 1, 1).level == 0.0 and not pose_at(3 * day - 1, 1).is_airborne
   expect pose_at(3 * day, 1) == Pose { x: 5.0, level: 0.0, is_airborne: true }
   expect pose_at(3 * day + hop_time, 1) == Pose { x: 85.0, level: 1.0 }
 }
 
-test "a badge whose reload fails jumps, and falls back" {
+test "an owl whose reload fails jumps, and falls back" {
   expect 0.0 < pose_at(4 * day + 3 * hour, 0).level < 1.0
   expect pose_at(4 * day + hop_time, 0).level == 0.0
 }
 
-test "a badge that has moved doesn't drop back for another reload, even as its neighbor hops" {
+test "an owl that has moved doesn't drop back for another reload, even as its neighbor hops" {
   script = pair_with([
     (1, :issued), (2, :copied(0)), (2, :copied(1)), (3, :reloaded(1)), (4, :reloaded(1)),
     (4, :reloaded(0)),
@@ -65,7 +65,7 @@ fn expect_smooth(script: Script, seat: Size, takeoff: Minute, landing: Minute) {
   }
 }
 
-test "a badge that reloads again in mid-hop doesn't jerk, whichever reload moves it, or neither" {
+test "an owl that reloads again in mid-hop doesn't jerk, whichever reload moves it, or neither" {
   again = 80640 + each(0, 1, 100, 180, 359, 360)
   copied = each(80000, again, 87000)
   all = spelled(
@@ -105,7 +105,7 @@ fn rescued_at(at: Minute) -> Script {
 }
 
 // The second server's hop frees a place in the queue, so the first is compared too.
-test "however late a hop begins, the season ends with every badge where an early one leaves it" {
+test "however late a hop begins, the season ends with every owl where an early one leaves it" {
   ends = [86000, season.end - each(0, 1, 140, 359, 360)].map(at => {
     script = pair_with([(1, :issued), (2, :copied(1))])
     events = script.events + [Event { at, step: :reloaded(1) }]
@@ -119,7 +119,7 @@ test "a straggler closes up to today's line, and is stranded where its ribbon en
   expect [2, 20, 30, 40].map(days => pose_at(days * day, 0).x) == [-55.0, 175.0, 275.0, 275.0]
 }
 
-test "all season, each perched badge is in sight, on the ribbon it serves, and clear of the others" {
+test "all season, each perched owl is in sight, on the ribbon it serves, and clear of the others" {
   width = each(304.0, 374.0, 640.0, 799.0, 800.0, 1400.0)
   is_projected = each(false, true)
   for now in 0..=season.end by 5 * hour {
@@ -143,13 +143,13 @@ fn expect_tidy(snapshot: Snapshot, camera: Camera) {
   half = camera.seat_width / 2.0 - 0.01
   var perched = List<Pose>()
   for seat, server in snapshot.site.servers {
-    badge = pose(snapshot, seat, camera)
-    if badge.is_airborne { continue }
+    owl = pose(snapshot, seat, camera)
+    if owl.is_airborne { continue }
     ribbon = span(snapshot, server.serving, camera)
-    expect badge.level == F64(server.serving)
-    expect max(0.0, ribbon.left) + half <= badge.x <= min(camera.width, ribbon.right) - half
-    expect perched.all(other => other.level != badge.level or badge.x - other.x >= 2.0 * half)
+    expect owl.level == F64(server.serving)
+    expect max(0.0, ribbon.left) + half <= owl.x <= min(camera.width, ribbon.right) - half
+    expect perched.all(other => other.level != owl.level or owl.x - other.x >= 2.0 * half)
     expect camera.is_narrow or ribbon.right <= camera.width
-    perched.push(badge)
+    perched.push(owl)
   }
 }

@@ -24,12 +24,12 @@ pub fn show_chosen() {
 }
 
 pub fn scroll_to_chosen() {
-  if @chosen is some(pick) { Window.scroll_into_view(badge_id(pick)) }
+  if @chosen is some(pick) { Window.scroll_into_view(owl_id(pick)) }
 }
 
 pub fn close() {
-  if @chosen is some(pick) { Window.focus(badge_id(pick)) }
+  if @chosen is some(pick) { Window.focus(owl_id(pick)) }
   @chosen = none
 }
 
-pub fn badge_id(pick: Pick) -> HtmlName { "badge-{pick.site}-{pick.seat}" }
+pub fn owl_id(pick: Pick) -> HtmlName { "owl-{pick.site}-{pick.seat}" }

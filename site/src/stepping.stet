@@ -7,7 +7,7 @@ import ./season
 import ./story { your_turn }
 import ./tries { Tries }
 
-// An event is best seen once its ribbon has unrolled, or its badge has landed.
+// An event is best seen once its ribbon has unrolled, or its owl has landed.
 pub fn stop_for(event: Event) -> Minute {
   match event.step {
     :issued => event.at + unroll_time

@@ -5,7 +5,7 @@ import ../camera { Camera }
 import ../progress
 import ../replay { Snapshot }
 import ../season { Pick }
-import ./badge { Badge }
+import ./owl { Owl }
 import ./ribbon { Ribbon }
 
 pub view Lane(index: Size, snapshot: Snapshot, camera: Camera) {
@@ -26,7 +26,7 @@ pub view Lane(index: Size, snapshot: Snapshot, camera: Camera) {
         <Ribbon snapshot={snapshot} certificate={certificate} camera={camera}/>
       }
       for seat in 0..snapshot.site.servers.size {
-        <Badge snapshot={snapshot} pick={Pick { site: index, seat }} camera={camera}/>
+        <Owl snapshot={snapshot} pick={Pick { site: index, seat }} camera={camera}/>
       }
     </div>
   </section>

@@ -24,7 +24,7 @@ test "the log merges the sites' events, latest first, and marks the trouble" {
   ]
 }
 
-test "a line of the log goes back to its event, once the badge has landed" {
+test "a line of the log goes back to its event, once the owl has landed" {
   tab = open_at(march(30, 0))
   tab.click(css(".log b", text: "web-2 reloaded and moved"))
   expect today(tab) == "Wed Mar 3, 20:00" and tab.count(css(".is-airborne")) == 0

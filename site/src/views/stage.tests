@@ -5,7 +5,7 @@ import ./driving { open_at, owl, scrub, today }
 
 with test_tabs
 
-// All the words, where everything on the stage is, and how each badge is drawn.
+// All the words, where everything on the stage is, and how each owl is drawn.
 fn picture(tab: BrowserTab) -> List<Text> {
   var parts = tab.texts(css(".masthead, main"))
   for box in tab.bounding_boxes(css("#stage *")) {

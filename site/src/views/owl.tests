@@ -7,14 +7,14 @@ with test_tabs
 
 // Which of its site's ribbons is under a server's feet, going by where they are on the screen.
 fn ribbon_under(tab: BrowserTab, name: Str) -> Int? {
-  badge = tab.bounding_box(owl(name))
-  (x, y) = (badge.x + badge.width / 2.0, badge.y + badge.height)
+  box = tab.bounding_box(owl(name))
+  (x, y) = (box.x + box.width / 2.0, box.y + box.height)
   tab.bounding_boxes(css(".lane:has([data-server={name}]) .cloth")).find_where(
     cloth => cloth.x <= x <= cloth.x + cloth.width and cloth.y <= y <= cloth.y + cloth.height
   )
 }
 
-test "a badge counts down the certificate that it serves, even with a new file on its disk" {
+test "an owl counts down the certificate that it serves, even with a new file on its disk" {
   tab = open_at(march(19, 12))
   expect tab.count(css(".site-3 .file")) == 4
   expect tab.texts(css(".site-3 .owl .left")) == ["29 days", "29 days", "29 days", "29 days"]
@@ -26,12 +26,12 @@ test "a badge counts down the certificate that it serves, even with a new file o
   expect tab.texts(css(".owl .feathers-down text")) == ["shop-3", "expired"]
 }
 
-test "a badge counts down between the slider's hours too, to its last minute" {
+test "an owl counts down between the slider's hours too, to its last minute" {
   tab = open_tab("/#{april(17, 22) - 1}")
   expect tab.texts(css(".owl .feathers-expiring text")) == ["shop-3", "1 min"]
 }
 
-test "a badge stands on the old ribbon until its own reload" {
+test "an owl stands on the old ribbon until its own reload" {
   tab = open_at(march(19, 19))
   expect ribbon_under(tab, "shop-1") == 0 and ribbon_under(tab, "shop-3") == 0
   scrub(tab, april(19, 8))
@@ -40,7 +40,7 @@ test "a badge stands on the old ribbon until its own reload" {
   expect ribbon_under(tab, "shop-3") == 1
 }
 
-test "on any screen, the four stragglers stand on old ribbons, and the other badges on new ones" {
+test "on any screen, the four stragglers stand on old ribbons, and the other owls on new ones" {
   tab = open_at(april(9, 20))
   (width, height) = each((320, 740), (1280, 700), (1920, 1200))
   tab.resize(width, height)
@@ -50,7 +50,7 @@ test "on any screen, the four stragglers stand on old ribbons, and the other bad
   }
 }
 
-test "a hopping badge is drawn between the two ribbons, and alone has its wings out" {
+test "a hopping owl is drawn between the two ribbons, and alone has its wings out" {
   tab = open_at(march(20, 5))
   tops = ["shop-1", "shop-2", "shop-3"].map(name => tab.bounding_box(owl(name)).y)
   expect tops[0] < tops[1] < tops[2]

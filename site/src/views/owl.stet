@@ -8,7 +8,7 @@ import ../season { Pick }
 import ../selection
 import ./owl_drawing { OwlDrawing }
 
-pub view Badge(snapshot: Snapshot, pick: Pick, camera: Camera) {
+pub view Owl(snapshot: Snapshot, pick: Pick, camera: Camera) {
   seat = pick.seat
   server = snapshot.site.servers[seat]
   pose = layout.pose(snapshot, seat, camera)
@@ -16,7 +16,7 @@ pub view Badge(snapshot: Snapshot, pick: Pick, camera: Camera) {
   time_left = time_left_text(snapshot.minutes_left(seat))
 
   <button
-    id={selection.badge_id(pick)}
+    id={selection.owl_id(pick)}
     class="plain owl"
     class.is-airborne={pose.is_airborne}
     data-server={server.name}

@@ -2,15 +2,10 @@
 // a hop can be paused halfway, and rewinding plays it backward.
 import ./calendar { Minute, hour }
 import ./camera { Camera, is_usual_time, spacing }
+import ./durations { hop_time, landing_time, unroll_time }
 import ./replay { Snapshot }
 import ./season
 import ./sites { Certificate }
-
-pub const unroll_time = 12 * hour
-pub const hop_time = 6 * hour
-
-// A hop that the season's end would cut short is quicker, and lands then.
-pub fn landing(takeoff: Minute) -> Minute { min(takeoff + hop_time, season.end) }
 
 // What the proofs about pixels cover.
 spec fn fits_stage(snapshot: Snapshot, camera: Camera) -> Bool {
@@ -55,7 +50,7 @@ pub fn span(snapshot: Snapshot, certificate: Size, camera: Camera) -> Span {
     spacing(camera, line, expires)
   }
 
-  done = progress(issued, unroll_time, snapshot.now)
+  done = share_done(issued, unroll_time, snapshot.now)
   prove 0.0 <= done <= 1.0 and (age < 6 * hour or done >= 0.499)
   unrolled = ease(done)
   prove if age >= 6 * hour { 0.74 <= unrolled <= 1.01 }
@@ -92,7 +87,7 @@ pub fn pose(snapshot: Snapshot, seat: Size, camera: Camera) -> Pose {
   serving = snapshot.site.servers[seat].serving
   perched = Pose { x: perch_x(snapshot, seat, serving, camera), level: F64(serving) }
   reload = snapshot.events.last_where(event => event.step.is_reload_of(seat)) else return perched
-  if snapshot.now >= landing(reload.at) { return perched }
+  if snapshot.now >= landing_time(reload.at) { return perched }
 
   // Any reload makes an owl jump. If it achieved nothing, the owl lands where it was.
   // Only the one that moved it carries it across, so that another in mid-hop doesn't set it back.
@@ -176,16 +171,16 @@ fn minutes_flown(takeoff: Minute, now: Minute) -> Int {
   require takeoff <= now
   claim 0 <= result <= hop_time
 
-  if now >= landing(takeoff) { return hop_time }
-  (now - takeoff) * hop_time / (landing(takeoff) - takeoff)
+  if now >= landing_time(takeoff) { return hop_time }
+  (now - takeoff) * hop_time / (landing_time(takeoff) - takeoff)
 }
 
 fn hop_progress(takeoff: Minute, now: Minute) -> F64 {
-  progress(0, hop_time, minutes_flown(takeoff, now))
+  share_done(0, hop_time, minutes_flown(takeoff, now))
 }
 
 // From 0 when a motion starts, to 1 when it's over.
-fn progress(start: Minute, length: Int, now: Minute) -> F64 {
+fn share_done(start: Minute, length: Int, now: Minute) -> F64 {
   F64((now - start).clamp(0, length)) / F64(length)
 }
 

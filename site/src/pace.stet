@@ -1,6 +1,6 @@
 // How fast the season goes by.
 import ./calendar { Minute, day, hour }
-import ./layout { hop_time }
+import ./durations { hop_time }
 import ./rerun
 import ./tries { Tries }
 

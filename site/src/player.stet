@@ -1,6 +1,6 @@
 // The replay's state. All that's shown of the season is derived from `now` and `tried`.
 import ./calendar { Minute }
-import ./layout
+import ./durations { landing_time }
 import ./pace { Speed }
 import ./playhead { Playhead }
 import ./rerun
@@ -18,15 +18,15 @@ pub var speed = Speed.normal
 pub var pauses_at_chapters = false
 
 // Where the replay runs to after a reload is tried. Moving the time in any other way forgets it.
-var landing: Minute? = none
+var run_until: Minute? = none
 
 pub live now = @head.now
 pub live is_playing = @head.is_playing
-pub live is_showing_hop = @landing is not none
+pub live is_showing_hop = @run_until is not none
 pub live snapshots = rerun.at(@tried, @now)
 
 pub fn seek(to: Minute) {
-  @landing = none
+  @run_until = none
   @head.seek(to)
 }
 
@@ -43,7 +43,7 @@ pub fn previous_chapter() { seek(story.previous_start(@now)) }
 pub fn pause() { @head.pause() }
 
 pub fn toggle() {
-  @landing = none
+  @run_until = none
   if @is_playing { @head.pause() } else { @head.play() }
 }
 
@@ -52,7 +52,7 @@ pub fn add_try(action: Action, pick: Pick) -> Bool {
   if not @tried.add(Try { at: @now, action, pick }) { return false }
   pause()
   if action == :reload and @now < season.end {
-    @landing = layout.landing(@now)
+    @run_until = landing_time(@now)
     @head.play()
   }
 
@@ -80,6 +80,6 @@ task play {
     minutes_due += seconds * F64(pace.minutes_a_second(@speed, @tried, @now))
     minutes = minutes_due.floor().to_int_clamped(0, season.end)
     minutes_due -= F64(minutes)
-    @head.advance(minutes, @landing else story.next_pause(@now, @pauses_at_chapters))
+    @head.advance(minutes, @run_until else story.next_pause(@now, @pauses_at_chapters))
   }
 }

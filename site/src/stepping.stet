@@ -1,6 +1,6 @@
 // The moments to stop at when stepping through the season by event.
 import ./calendar { Minute }
-import ./layout { unroll_time }
+import ./durations { landing_time, unroll_time }
 import ./replay { Event }
 import ./rerun
 import ./season
@@ -11,7 +11,7 @@ import ./tries { Tries }
 pub fn stop_for(event: Event) -> Minute {
   match event.step {
     :issued => event.at + unroll_time
-    :reloaded(_) | :reload_failed(_) => layout.landing(event.at)
+    :reloaded(_) | :reload_failed(_) => landing_time(event.at)
     else => event.at
   }
 }

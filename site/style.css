@@ -14,9 +14,6 @@
   --uneasy: light-dark(#945200, #ffc764);
   --bad: light-dark(#c2162e, #ff8f9a);
   --lifted: 0 6px 24px #2a213829;
-
-  /* How much of the bottom of the window a chosen owl has to stay clear of. */
-  --covered-height: 100px;
 }
 
 html, body { background: var(--desk); }
@@ -49,18 +46,8 @@ html, body { background: var(--desk); }
 
 main { display: grid; grid-template: "stage story" auto "stage details" 1fr / minmax(0, 1fr) 330px; gap: 12px; }
 
-/* The stage sets the height, and whatever is beside it scrolls. */
+/* The stage sets the height, and whatever is beside it scrolls. in_sight.css places an open card. */
 .details { grid-area: details; display: flex; flex-direction: column; gap: 12px; contain: size; }
-
-/* If the page scrolls, a card stays in sight between the top of the window and the controls. */
-@media (min-width: 901px) {
-  .details.is-inspecting { position: sticky; top: 8px; max-height: calc(100dvh - var(--covered-height)); }
-}
-
-/* Under the story, a card's buttons would be too far below the first lane to be seen with it. */
-@media (min-width: 901px) and (max-height: 600px) {
-  main:has(.is-inspecting) { grid-template-areas: "stage details" "story details"; }
-}
 
 @media (min-width: 901px) and (max-height: 840px) {
   .details.is-inspecting .log { display: none; }
@@ -81,12 +68,7 @@ main { display: grid; grid-template: "stage story" auto "stage details" 1fr / mi
 }
 
 @media (max-width: 900px) {
-  /* A card has to fit in this too. What's left is enough for today's flag and one owl. */
-  :root { --covered-height: min(520px, 100dvh - 80px); }
   main { grid-template: "story" "stage" "details" 340px / minmax(0, 1fr); }
-
-  /* With the log and the controls, this lets the last lane scroll clear of the tallest card. */
-  main:has(.is-inspecting) { padding-bottom: 48px; }
 }
 
 @media (max-width: 600px) {

@@ -4,6 +4,9 @@ import ./season { Pick }
 
 pub var chosen: Pick? = none
 
+// A link or "Show me" can ask for the server that's already chosen, and only this changes then.
+pub var times_inspected = 0
+
 pub fn toggle(pick: Pick) {
   if @chosen == pick { @chosen = none } else { inspect(pick) }
 }
@@ -11,20 +14,8 @@ pub fn toggle(pick: Pick) {
 // The replay pauses, so that the answer doesn't change while it's being read.
 pub fn inspect(pick: Pick) {
   @chosen = pick
+  @times_inspected += 1
   player.pause()
-  show_chosen()
-}
-
-// Shows the owl, and the top of its card. The window decides which part of a card it is that
-// scrolls.
-pub fn show_chosen() {
-  Window.scroll("card", 0, 0)
-  Window.scroll("findings", 0, 0)
-  scroll_to_chosen()
-}
-
-pub fn scroll_to_chosen() {
-  if @chosen is some(pick) { Window.scroll_into_view(owl_id(pick)) }
 }
 
 pub fn close() {

@@ -42,14 +42,11 @@ dd { margin: 0; font-size: 13px; font-weight: 700; }
   .findings { margin: 0 -16px -14px; padding: 0 16px 14px; overflow-y: auto; }
 }
 
-/* With no room beside the stage, the card floats between its owl's ribbon and the controls. */
+/* With no room beside the stage, the card floats over it, where in_sight.css puts it. */
 @media (max-width: 900px) {
   .inspector {
-    position: fixed;
-    inset: auto 8px 128px;
     z-index: 11;
     max-width: 420px;
-    max-height: calc(var(--covered-height) - 146px);
     margin-left: auto;
     box-shadow: var(--lifted);
     overscroll-behavior: contain;

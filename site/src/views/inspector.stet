@@ -50,6 +50,12 @@ pub view Inspector(pick: Pick) {
   </section>
 }
 
+// The window's size decides whether it's the whole card that scrolls, or only its findings.
+pub fn scroll_to_top() {
+  Window.scroll("card", 0, 0)
+  Window.scroll("findings", 0, 0)
+}
+
 view CheckRow(check: Check) {
   <li class="check is-{check.mark.name}">
     <span class="mark">

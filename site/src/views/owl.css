@@ -6,7 +6,6 @@
   min-height: 0;
   translate: -50%;
   border-radius: 14px;
-  scroll-margin-block: min(110px, 100dvh - var(--covered-height) - 44px) var(--covered-height);
   cursor: pointer;
 }
 .owl:hover { background: color-mix(in srgb, var(--hue) 35%, transparent); }

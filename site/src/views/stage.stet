@@ -2,7 +2,7 @@
 import page
 import ../camera { Camera }
 import ../player
-import ../selection
+import ./in_sight { KeepInSight }
 import ./lane { Lane }
 import ./ruler { Ruler }
 import ./today { Today }
@@ -23,27 +23,7 @@ pub view Stage() {
     })
   }
 
-  // The lanes' height depends on the width, and a link opens its card before that's been measured.
-  // Turning a phone can change the layout and leave the stage as wide as it was.
-  task follow_chosen {
-    restart on @width, @window_width
-
-    selection.show_chosen()
-  }
-
-  task follow_tries {
-    restart on player.tried
-
-    selection.scroll_to_chosen()
-  }
-
-  task follow_hop {
-    run while player.is_showing_hop
-    restart on player.now
-
-    selection.scroll_to_chosen()
-  }
-
+  <KeepInSight stage_width={@width} window_width={@window_width}/>
   <section class="stage panel" aria-label="Certificates and the servers on them">
     <div id="stage">
       <Ruler camera={@lens}/>

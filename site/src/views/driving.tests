@@ -1,6 +1,7 @@
 // What the page tests share.
-import test_tabs { BoundingBox, BrowserTab, css, open_blank_tab, open_tab, wait }
+import test_tabs { BrowserTab, css, open_tab, wait }
 import ../calendar { Minute, hour }
+import ./screens { open_screen }
 
 // Each site has four. They move some owls as early as can be, and cdn-4 only once it has fallen.
 pub const twenty_tries = "1620.copy.web-3,1620.reload.web-3,1700.reload.web-3,18820.reload.web-1,"
@@ -16,10 +17,7 @@ pub fn open_at(at: Minute) -> BrowserTab {
 }
 
 pub fn open_sized(width: Int, height: Int, address: Str) -> BrowserTab {
-  tab = open_blank_tab()
-  tab.resize(width, height)
-  tab.visit(address)
-  tab
+  open_screen(width, height, address).tab
 }
 
 pub fn scrub(tab: BrowserTab, to: Minute) { tab.type("Time in the season", "{to / hour}") }
@@ -31,13 +29,6 @@ pub fn hours_shown(tab: BrowserTab) -> Int {
 }
 
 pub fn owl(name: Str) -> Text { css(".owl[data-server={name}]") }
-
-pub fn is_within(inner: BoundingBox, outer: BoundingBox) -> Bool {
-  outer.x <= inner.x
-    and inner.x + inner.width <= outer.x + outer.width
-    and outer.y <= inner.y
-    and inner.y + inner.height <= outer.y + outer.height
-}
 
 // What follows the # in a link to the moment that's showing.
 pub fn copy_link(tab: BrowserTab) -> Text? {

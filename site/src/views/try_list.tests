@@ -1,5 +1,6 @@
 import test_tabs { BrowserTab, css, open_tab }
-import ./driving { copy_link, scrub, today }
+import ./driving { copy_link, open_sized, scrub, today, twenty_tries }
+import ./screens { is_within, open_screen }
 
 with test_tabs
 
@@ -64,4 +65,24 @@ test "a refusal leads to the list, and goes once there's room" {
   expect tab.count(css(".toast, .try-list")) == 0
   tab.click("Copy now")
   expect copy_link(tab) == "20000/mx-2/20000.copy.mx-2"
+}
+
+test "each of twenty tries can be reached and removed, which leaves the page as its link has it" {
+  set_time_limit(120s)
+  (width, height, opener) = each((1024, 720, ".masthead"), (375, 560, ".inspector"))
+  screen = open_screen(width, height, "/#69500/shop-3/{twenty_tries}")
+  tab = screen.tab
+  screen.expect_in_sight("{opener} .opener", ".transport")
+  tab.click(css("{opener} .opener"))
+  expect is_within(screen.box(".comparison thead"), screen.box(".try-list"))
+  if each(false, true) {
+    tab.click("Remove all")
+  } else {
+    for number in reverse 0..20 { tab.click(css("#remove-try-{number}")) }
+  }
+
+  everything = css(".masthead *, main *, .transport *, dialog")
+  (words, boxes) = (tab.texts(css(".page")), tab.bounding_boxes(everything))
+  linked = open_sized(width, height, "/#69500/shop-3")
+  expect words == linked.texts(css(".page")) and boxes == linked.bounding_boxes(everything)
 }

@@ -1,5 +1,5 @@
 import ./calendar { april, hour }
-import ./helpers { pair_with }
+import ./helpers { pair_after, pair_with }
 import ./season
 
 // The first server's card, as each step's mark and words.
@@ -61,7 +61,7 @@ test "a step that's repeated keeps the time when it first worked" {
   expect card(steps, 5 * day)[1..] == ["Done. Tue Mar 2, 00:00.", "Done. Wed Mar 3, 00:00."]
 }
 
-fn advice_after(steps: [Step]) -> Text { verdict(pair_with(steps.map(step => (0, step))).at(0), 0) }
+fn advice_after(steps: [Step]) -> Text { verdict(pair_after(steps), 0) }
 
 // The claim only says which advice is given, by its first or last words.
 test "each piece of advice is right from end to end" {

@@ -1,9 +1,7 @@
-import ./helpers { pair_with }
+import ./helpers { pair_after, pair_with }
 import ./sites { Step }
 
-fn holdup_after(steps: [Step]) -> Holdup? {
-  holdup(pair_with(steps.map(step => (0, step))).at(0), 0)
-}
+fn holdup_after(steps: [Step]) -> Holdup? { holdup(pair_after(steps), 0) }
 
 test "the holdup is the first step that's missing" {
   expect holdup_after([]) is none

@@ -1,5 +1,5 @@
 import ./calendar { day, hour }
-import ./replay { Event, Script }
+import ./replay { Event, Script, Snapshot }
 import ./season { Pick }
 import ./sites { Step }
 import ./tries { Action, Tries, Try }
@@ -9,6 +9,9 @@ pub fn pair_with(steps: [(Int, Step)]) -> Script {
   events = steps.map(((days, step)) => Event { at: days * day, step })
   Script { host: "pair.example", first_expiry: 30 * day, servers: ["a", "b"], events }
 }
+
+// The same pair just after these steps, which all come in the season's first minute.
+pub fn pair_after(steps: [Step]) -> Snapshot { pair_with(steps.map(step => (0, step))).at(0) }
 
 pub fn spelled(spelling: Str) -> Tries {
   tries.parse(spelling) else panic("the tries are misspelled")

@@ -34,7 +34,8 @@ test "a fix copies and reloads nothing" {
   expect fixed.map(snapshot => snapshot.site) == season.at(50000).map(snapshot => snapshot.site)
 }
 
-// The model is one server, acted out from the ticket's words. Its files are their expiry times.
+// The model is one server, acted out from README.md's rules for tries and causes. It shares no code
+// with what it checks. Its files are their expiry times.
 data Machine {
   newest: Minute,
   on_disk: Minute,

@@ -39,9 +39,20 @@ pub fn copy_link(tab: BrowserTab) -> Text? {
 
 pub fn standing(tab: BrowserTab) -> Text { tab.texts(css(".standing > *")).join(", ") }
 
+// A wait has to run every frame, so a test that plays is much quicker with few of them. Four a
+// second is the fewest that the player keeps time with, and at 1× each is then four and a half
+// hours.
+pub fn use_long_frames(tab: BrowserTab) { tab.set_frame_rate(4) }
+
+// Presses a button that may set the replay running.
+pub fn start(tab: BrowserTab, button: Str) {
+  use_long_frames(tab)
+  tab.click(button)
+}
+
+// Reloads the card's server, and waits for the hop to end.
 pub fn reload(tab: BrowserTab) {
-  tab.set_frame_rate(4)
-  tab.click("Reload now")
+  start(tab, "Reload now")
   wait(3s)
 }
 

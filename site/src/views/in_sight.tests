@@ -1,7 +1,7 @@
 import test_tabs { css, wait }
 import ../calendar { april }
 import ../season
-import ./driving { owl, reload, standing, today }
+import ./driving { owl, reload, standing, today, use_long_frames }
 import ./screens { Screen, open_screen }
 
 with test_tabs
@@ -101,7 +101,7 @@ test "on a phone, an owl stays in sight as her reload moves it, and as that's re
   (width, height) = each((375, 560), (667, 375), (320, 740))
   screen = open_screen(width, height, "/#50000/cdn-2", has_touch: true)
   tab = screen.tab
-  tab.set_frame_rate(4)
+  use_long_frames(tab)
   expect screen.card_shows(".try-buttons") and not tab.overflows_horizontally(css(".inspector"))
   for pressed in ["Fix the cause", "Reload now"] { tab.tap(pressed) }
   wait(2s)

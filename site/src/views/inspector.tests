@@ -1,6 +1,6 @@
 import test_tabs { BrowserTab, css, open_tab }
 import ../calendar { Minute, april, march }
-import ./driving { marks, open_at, open_sized, owl, scrub }
+import ./driving { marks, open_at, owl, scrub, standing }
 
 with test_tabs
 
@@ -15,7 +15,7 @@ test "shop-3 has the new file, serves the old one, and missed its reload" {
   expect marks(tab) == ["Done", "Done", "Missed"]
   expect tab.texts(css(".check small"))
     == ["Thu Mar 18, 22:00.", "Fri Mar 19, 12:00.", "Nothing has told it to reload."]
-  expect tab.texts(css(".standing > *")) == ["16 days left", "Straggling"]
+  expect standing(tab) == "16 days left, Straggling"
   expect tab.texts(css(".held dd")) == ["New, to Jun 16", "Old, to Apr 17"]
   expect tab.has_text(css(".verdict"), "It needs a reload.")
 }
@@ -39,8 +39,7 @@ test "when mx-2's file arrives, its reload is due, and its earlier one isn't den
 
 // A step's mark and words, where the first step is 1.
 fn step_at(link: Str, number: Int) -> Text {
-  tab = open_sized(1280, 720, "/#{link}")
-  tab.texts(css(".check:nth-child({number}) :is(em, small)")).join(": ")
+  open_tab("/#{link}").texts(css(".check:nth-child({number}) :is(em, small)")).join(": ")
 }
 
 test "a copy from before the issue is still missed, and the card says why" {
@@ -155,7 +154,7 @@ test "api's servers are blocked from the first failed validation until the issue
   )
   tab = open_tab("/#{link}")
   expect tab.texts(css(".totals dd")).join(" ") == totals
-  expect tab.texts(css(".standing > *")).join(", ") == words
+  expect standing(tab) == words
 }
 
 test "mx-2's reload is due from the minute that its file comes, and shop-3's goes straight to missed" {

@@ -1,5 +1,5 @@
 import test_tabs { BrowserTab, css, open_tab, wait }
-import ./driving { copy_link, marks, open_sized, owl, reload, scrub, standing, today }
+import ./driving { copy_link, marks, open_sized, owl, reload, scrub, standing, start, today }
 
 with test_tabs
 
@@ -31,8 +31,7 @@ test "each try on mx-2 replaces the line, which is red for the one that fails" {
 test "a reload's line has the time of the try, during the hop and after it" {
   tab = open_tab("/#80640/cdn-4")
   useless = "Red: Your last try, Mon Apr 26, 00:00: cdn-4 reloaded the old file."
-  tab.set_frame_rate(4)
-  tab.click("Reload now")
+  start(tab, "Reload now")
   expect line(tab) == useless
   wait(250ms)
   expect today(tab) == "Mon Apr 26, 04:30" and line(tab) == useless

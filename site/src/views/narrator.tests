@@ -1,6 +1,6 @@
 import test_tabs { BrowserTab, css, open_tab, wait }
 import ../calendar { april, march }
-import ./driving { open_at, scrub, standing, today }
+import ./driving { open_at, scrub, standing, start, today }
 
 with test_tabs
 
@@ -14,7 +14,7 @@ test "the outage's chapter begins at the minute that its server goes down" {
   expect tab.texts(css(".site-3 .time-left dd")) == ["60 days", "expired"]
   tab.click("Show me")
   expect tab.texts(css(".inspector h2")) == ["shop-3 shop.jam.example"]
-  expect tab.texts(css(".standing > *")) == ["Expired", "Down"]
+  expect standing(tab) == "Expired, Down"
   tab.click("Previous chapter")
   expect today(tab) == "Sat Apr 10, 05:00"
 }
@@ -47,8 +47,7 @@ test "each chapter points to a server that's in the state it describes, with not
 
 test "playing runs through a chapter, unless it's been asked to pause there" {
   tab = open_at(march(6, 0))
-  tab.set_frame_rate(4)
-  tab.click("Play")
+  start(tab, "Play")
   wait(3s)
   expect title(tab) == "No ribbon to hop to" and tab.is_visible("Pause")
 

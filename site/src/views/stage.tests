@@ -1,7 +1,7 @@
 import test_tabs { BrowserTab, css, open_tab, wait }
 import ../calendar { april, hour, march, moment_text }
 import ../season
-import ./driving { open_at, owl, scrub, today }
+import ./driving { open_at, owl, scrub, start, today }
 
 with test_tabs
 
@@ -32,8 +32,7 @@ test "a moment looks the same whether it's played to, jumped to or rewound to" {
   tab = open_at(moment - hour * if is_slow { 12 } else { 36 })
   tab.resize(1440, 1000)
   tab.click(owl("shop-3"))
-  tab.set_frame_rate(4)
-  tab.click("Play")
+  start(tab, "Play")
   for _ in 0..30 {
     if today(tab) != moment_text(moment) { wait(100ms) }
   }
@@ -56,12 +55,11 @@ test "with the same tries, a moment looks as its link does, whatever was tried o
   set_time_limit(120s)
   tab = open_tab("/#49980/cdn-2")
   tab.resize(1440, 1000)
-  tab.set_frame_rate(4)
 
   // The first reload fails until an earlier fix is added, and then ends up in the middle of a hop.
   for (at, pressed) in [(49980, "Reload now"), (48000, "Fix the cause"), (45000, "Copy now")] {
     scrub(tab, at)
-    tab.click(pressed)
+    start(tab, pressed)
   }
 
   for pressed in ["Your tries", "Remove try 1: Copy to cdn-2", "Close your tries"] {
@@ -69,7 +67,7 @@ test "with the same tries, a moment looks as its link does, whatever was tried o
   }
 
   scrub(tab, 49860)
-  tab.click("Reload now")
+  start(tab, "Reload now")
   wait(2s)
   played = picture(tab)
   for from in [0, season.end] {

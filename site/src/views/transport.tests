@@ -1,6 +1,6 @@
 import test_tabs { BrowserTab, css, open_tab, wait }
 import ../calendar { april, march }
-import ./driving { hours_shown, open_at, scrub, today }
+import ./driving { hours_shown, open_at, scrub, start, today }
 
 with test_tabs
 
@@ -11,8 +11,7 @@ fn hours_in_a_second(tab: BrowserTab) -> Int {
 }
 
 fn play(tab: BrowserTab) {
-  tab.set_frame_rate(4)
-  tab.click("Play")
+  start(tab, "Play")
   wait(600ms)
 }
 
@@ -87,8 +86,7 @@ test "time in a hidden tab isn't made up afterward" {
 
 test "the replay doesn't run on while the slider's thumb is held" {
   tab = open_at(0)
-  tab.set_frame_rate(4)
-  tab.click("Play")
+  start(tab, "Play")
   slider = css(".scrubber input")
   tab.point_at(slider, 8.0, tab.bounding_box(slider).height / 2.0)
   tab.pointer_down()
@@ -98,7 +96,6 @@ test "the replay doesn't run on while the slider's thumb is held" {
 test "whatever can be dragged to scrub pauses as soon as it's held, and stays paused" {
   tab = open_at(0)
   tab.resize(390, 800)
-  tab.set_frame_rate(4)
 
   // Each is held right where the time already is.
   (handle, x, y) = each(
@@ -106,7 +103,7 @@ test "whatever can be dragged to scrub pauses as soon as it's held, and stays pa
     (css(".ruler"), tab.bounding_box(css(".ruler")).width / 2.0, 44.0),
     (css(".scrubber input"), 8.0, 8.0),
   )
-  tab.click("Play")
+  start(tab, "Play")
   tab.point_at(handle, x, y)
   expect tab.texts(css(".play")) == ["Pause"]
   tab.pointer_down()

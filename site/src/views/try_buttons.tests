@@ -1,5 +1,5 @@
 import test_tabs { css, open_tab, wait }
-import ./driving { copy_link, marks, owl, reload, scrub, standing, today }
+import ./driving { copy_link, marks, owl, reload, scrub, standing, start, today }
 
 with test_tabs
 
@@ -83,8 +83,7 @@ test "a try pauses a replay that's playing, at the minute showing" {
     ("Reload now", "20360/mx-2/20000.reload.mx-2"),
   )
   tab = open_tab("/#20000/mx-2")
-  tab.set_frame_rate(4)
-  tab.click("Play")
+  start(tab, "Play")
   tab.click(label)
   wait(3s)
   expect tab.is_visible("Play") and copy_link(tab) == link
@@ -100,8 +99,7 @@ test "a reload's six hours run through a chapter's start, but not past the seaso
 
 test "playing goes on as usual after a hop, even one that was cut short" {
   tab = open_tab("/#20000/web-1")
-  tab.set_frame_rate(4)
-  tab.click("Reload now")
+  start(tab, "Reload now")
   if each(false, true) { wait(3s) } else { tab.click(owl("web-2")) }
   tab.click("Play")
   wait(3s)

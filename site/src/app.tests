@@ -1,5 +1,5 @@
 import test_tabs { css, open_tab }
-import ./views/driving { twenty_tries }
+import ./views/driving { copy_link, marks, reload, standing, twenty_tries }
 import ./views/screens { open_screen }
 
 with test_tabs
@@ -10,6 +10,30 @@ test "the page opens on the first minute, with one ribbon for each site" {
   expect tab.texts(css(".lane h2"))
     == ["www", "api", "mail", "shop", "cdn"].map(name => "{name}.jam.example")
   expect tab.texts(css(".ribbon")) == [1, 6, 10, 17, 29].map(date => "expires Apr {date}")
+}
+
+test "README.md's short lesson runs as it's shown" {
+  tab = open_tab("/#69500/shop-3")
+  expect tab.texts(css(".site-3 .time-left dd")) == ["59 days", "expired"]
+  expect standing(tab) == "Expired, Down" and marks(tab) == ["Done", "Done", "Missed"]
+
+  for _ in 0..2 { tab.click("Next chapter") }
+  tab.click("Show me")
+  expect tab.texts(css(".narrator h2, .inspector h2")) == ["Your turn", "cdn-4 cdn.jam.example"]
+  expect standing(tab) == "3 days left, Under a week left"
+
+  reload(tab)
+  expect tab.texts(css(".last-try b")) == ["cdn-4 reloaded the old file."]
+
+  tab.click("Copy now")
+  reload(tab)
+  expect standing(tab) == "62 days left, Up to date"
+
+  tab.click("Next chapter")
+  expect tab.texts(css(".narrator h2")) == ["Thursday: saved"]
+  expect copy_link(tab) == "85140/cdn-4/80640.reload.cdn-4,81000.copy.cdn-4,81000.reload.cdn-4"
+  tab.click("Your tries")
+  expect tab.texts(css(".try b")) == ["Reload cdn-4", "Copy to cdn-4", "Reload cdn-4"]
 }
 
 test "on a projector, the outage and all sixteen owls are in sight" {
@@ -59,7 +83,7 @@ test "on a projector, the last try's line is in sight with the rest, and moves n
   screen = open_screen(1024, 720, "/#50000/cdn-2")
   buttons = screen.boxes(".try-buttons button")
   expect screen.box(".inspector ol").y == buttons[0].y + buttons[0].height + 4.0
-  driving.reload(screen.tab)
+  reload(screen.tab)
   expect screen.boxes(".try-buttons button") == buttons
   screen.expect_whole_replay()
   expect screen.card_shows(".last-try p")
